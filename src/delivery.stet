@@ -18,8 +18,18 @@ pub data Leg {
   weather_percent: Count? = none,  // replaces the usual allowance for this leg
 }
 
+pub data Person { name: Name }
+
+// A leg of at least this length needs at least this many people, counting the skipper.
+pub data CrewRule { from_miles: Count, crew: Positive }
+
 // How she runs a delivery.
 pub data Practice {
-  start_hour: HourOfDay = 8,    // when work starts on the first day
-  weather_percent: Count = 20,  // of the time under way
+  start_hour: HourOfDay = 8,      // when work starts on the first day
+  weather_percent: Count = 20,    // of the time under way
+  crew_rules: List<CrewRule> = [  // in any order
+    CrewRule { from_miles: 0, crew: 2 },
+    CrewRule { from_miles: 200, crew: 3 },
+    CrewRule { from_miles: 1000, crew: 4 },
+  ],
 }

@@ -1,10 +1,17 @@
 // The reasons why a delivery can't be quoted.
 
-pub type Refusal = too_large  // A time, a volume or a price doesn't fit in 64 bits.
+// A leg is given by its index in the delivery's list, though messages count from 1.
+pub type Refusal =
+  | too_few_crew(leg: Size, required: Int, listed: Int)
+  | listed_twice(name: Text)
+  | too_large  // A time, a volume or a price doesn't fit in 64 bits.
 
 pub Refusal is Shown {
   fn text(self) -> Text {
     match self {
+      :too_few_crew(leg, required, listed) =>
+        "leg {leg + 1} needs a crew of {required}, but the crew list has {listed}"
+      :listed_twice(name) => "{name} is on the crew list twice"
       :too_large => "the figures are too large to work with"
     }
   }

@@ -39,8 +39,17 @@ pub spec fn is_unbroken(timings: [Timing]) -> Bool {
   every i in 1..timings.size { timings[i].start == timings[i - 1].end }
 }
 
+// No leg starts before an earlier one has ended.
+pub spec fn is_in_order(timings: [Timing]) -> Bool {
+  every later in 0..timings.size {
+    every earlier in 0..later { timings[earlier].end <= timings[later].start }
+  }
+}
+
 pub fn plan(legs: [Leg], practice: Practice) -> List<Timing> {
-  claim if succeeds { result.size == legs.size and is_unbroken(result) }
+  claim if succeeds {
+    result.size == legs.size and is_unbroken(result) and is_in_order(result)
+  }
 
   var timings = List<Timing>()
   for leg in legs {

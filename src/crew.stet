@@ -1,0 +1,95 @@
+// Decides who sails which legs, and so which days each of them is paid for.
+import unicode
+import ./amounts { Positive }
+import ./delivery { CrewRule, Leg, Person }
+import ./refusal { Refusal }
+import ./schedule { Timing }
+
+// One person's time aboard. The legs are indexes, and both ends of each range are included.
+pub data Stint { first_leg: Size, last_leg: Size, first_day: Positive, last_day: Positive }
+  where first_leg <= last_leg and first_day <= last_day
+
+pub fn Stint.sails(self, leg: Int) -> Bool { @first_leg <= leg <= @last_leg }
+
+// Days are counted over the whole stint and not leg by leg, so one that two legs share counts once.
+pub fn Stint.days(self) -> Positive { @last_day - @first_day + 1 }
+
+// Returns the most that any rule asks of a leg, or 1 for the skipper if none applies.
+pub fn required(miles: Int, rules: [CrewRule]) -> Positive {
+  claim every rule in rules {
+    if miles >= rule.from_miles { result >= rule.crew }
+  }
+
+  claim result == 1 or any rule in rules { miles >= rule.from_miles and result == rule.crew }
+
+  rules.filter(rule => miles >= rule.from_miles).max_by(rule => rule.crew)?.crew else 1
+}
+
+// Names that differ only in case, or in spaces at either end, are taken for the same person.
+pub spec fn are_distinct(people: [Person]) -> Bool {
+  every later in 0..people.size {
+    every earlier in 0..later {
+      unicode.name_key(people[earlier].name) != unicode.name_key(people[later].name)
+    }
+  }
+}
+
+fn check_distinct(people: [Person]) {
+  claim succeeds == are_distinct(people)
+
+  var seen = Set<Text>()
+  for person in people {
+    if not seen.add(unicode.name_key(person.name)) { fail Refusal.listed_twice(person.name) }
+  }
+}
+
+// Returns the stint of whoever has this place on the crew list, or none if no leg needs them. They
+// stay aboard for a shorter leg between two that need them, so nobody goes home twice.
+fn stint_for(place: Size, needs: [Positive], timings: [Timing]) -> Stint? {
+  require needs.size == timings.size
+  proved require schedule.is_in_order(timings)
+
+  first_leg = try needs.find_where(need => need > place)
+  last_leg = try needs.find_last_where(need => need > place)
+  first_day = timings[first_leg].first_day()
+  Stint { first_leg, last_leg, first_day, last_day: timings[last_leg].last_day() }
+}
+
+// Takes people from the top of the list, and returns a stint for each one who's needed, in order.
+pub fn plan(legs: [Leg], timings: [Timing], people: [Person], rules: [CrewRule]) -> List<Stint> {
+  require legs.size == timings.size
+  proved require schedule.is_in_order(timings)
+  claim succeeds
+    == (are_distinct(people) and every leg in legs { required(leg.miles, rules) <= people.size })
+  claim if succeeds { result.size <= people.size }
+  claim if succeeds {
+    every i, leg in legs {
+      result.count(stint => stint.sails(i)) >= required(leg.miles, rules)
+    }
+  }
+
+  claim if succeeds {
+    every stint in result {
+      stint.last_leg < legs.size
+        and stint.first_day == timings[stint.first_leg].first_day()
+        and stint.last_day == timings[stint.last_leg].last_day()
+    }
+  }
+
+  check_distinct(people)
+  needs = legs.map(leg => required(leg.miles, rules))
+  if needs.find_where(need => need > people.size) is some(leg) {
+    fail Refusal.too_few_crew(leg, needs[leg], people.size)
+  }
+
+  var stints = List<Stint>()
+  while stint_for(stints.size, needs, timings) is some(next) {
+    invariant every i, need in needs {
+      stints.count(stint => stint.sails(i)) >= min(need, stints.size)
+    }
+
+    stints.push(next)
+  }
+
+  stints
+}
