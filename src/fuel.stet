@@ -1,0 +1,93 @@
+// Follows the fuel from port to port. All volumes are in whole litres.
+import ./amounts { Count, add, multiply, percent_of }
+import ./delivery { Leg, Yacht }
+import ./refusal { Refusal }
+import ./schedule
+
+// What a leg should burn, and what it has to set out with, which includes the reserve.
+pub data Need { burn: Count, with_reserve: Count } where burn <= with_reserve
+
+pub data Fuelling {
+  need: Need,
+  carried_over: Count,  // aboard before any is bought
+  bought: Count,
+  cans: Count,  // holding fuel when the leg starts
+  left_over: Count,
+}
+
+pub fn need(leg: Leg, yacht: Yacht, reserve_percent: Count) -> Need {
+  // This is miles / speed * share * rate, where the units' powers of ten cancel out. It doesn't use
+  // the leg's sea hours, which have been rounded.
+  scaled = multiply(multiply(leg.miles, leg.motoring_percent), yacht.litres_per_hour.units)
+  burn = scaled.ceil_div(schedule.average_speed(leg))
+  Need { burn, with_reserve: add(burn, percent_of(burn, reserve_percent)) }
+}
+
+pub spec fn capacity(yacht: Yacht) -> Int { yacht.tank_litres + yacht.max_cans * yacht.can_litres }
+
+// Returns the fewest cans that hold what the tanks can't.
+fn cans_for(litres: Count, yacht: Yacht) -> Count {
+  claim litres <= yacht.tank_litres + result * yacht.can_litres
+  claim result == 0 or litres > yacht.tank_litres + (result - 1) * yacht.can_litres
+  claim (result <= yacht.max_cans) == (litres <= capacity(yacht))
+
+  max(litres - yacht.tank_litres, 0).ceil_div(yacht.can_litres)
+}
+
+// The leg sets out with all that it needs, in the tanks and permitted cans, and only what was
+// lacking is bought.
+pub spec fn is_sound(stop: Fuelling, yacht: Yacht) -> Bool {
+  aboard = stop.carried_over + stop.bought
+  aboard >= stop.need.with_reserve
+    and (stop.bought == 0 or aboard == stop.need.with_reserve)
+    and stop.cans <= yacht.max_cans
+    and aboard <= yacht.tank_litres + stop.cans * yacht.can_litres
+    and stop.left_over == aboard - stop.need.burn
+}
+
+// Returns what's in the tanks and cans after these legs.
+pub spec fn left_after(stops: [Fuelling], yacht: Yacht) -> Int {
+  stops.last()?.left_over else yacht.litres_aboard
+}
+
+// Buys at the start of each leg only what that leg lacks.
+pub fn plan(needs: [Need], yacht: Yacht) -> List<Fuelling> {
+  claim fails == needs.any(each => each.with_reserve > capacity(yacht))
+  claim if succeeds {
+    result.size == needs.size and every i, stop in result {
+      stop.need == needs[i]
+        and is_sound(stop, yacht)
+        and stop.carried_over == left_after(result[..i], yacht)
+    }
+  }
+
+  // Every litre that the owner had or paid for is either burned or still aboard at the end.
+  claim if succeeds {
+    yacht.litres_aboard + result.sum(stop => stop.bought)
+      == result.sum(stop => stop.need.burn) + left_after(result, yacht)
+  }
+
+  var stops = List<Fuelling>(), carried_over: Count = yacht.litres_aboard
+  for leg, need in needs {
+    if cans_for(need.with_reserve, yacht) > yacht.max_cans {
+      room = yacht.tank_litres + yacht.max_cans * yacht.can_litres
+      fail Refusal.too_much_fuel(leg, need.with_reserve, room)
+    }
+
+    aboard = max(carried_over, need.with_reserve)
+    left_over = aboard - need.burn
+    cans = cans_for(aboard, yacht)
+    stops.push(Fuelling { need, carried_over, bought: aboard - carried_over, cans, left_over })
+    carried_over = left_over
+  }
+
+  stops
+}
+
+// Cans are refilled, so she buys just enough for the leg that uses most.
+pub fn cans_to_buy(stops: [Fuelling]) -> Count {
+  claim every stop in stops { stop.cans <= result }
+  claim result == 0 or any stop in stops { stop.cans == result }
+
+  stops.max_by(stop => stop.cans)?.cans else 0
+}
