@@ -9,7 +9,7 @@ fn stints(lengths: [Positive], names: [Text]) -> List<Stint> {
     Leg { to: "Knysna", miles, sail_knots: 5, motor_knots: 5, motoring_percent: 0 }
   })
 
-  people = names.map(name => Person { name })
+  people = names.map(name => Person { name, day_rate: 900 })
   plan(legs, schedule.plan(legs, practice), people, practice.crew_rules)
 }
 

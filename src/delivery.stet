@@ -1,5 +1,5 @@
 // What the skipper enters.
-import ./amounts { Count, Positive }
+import ./amounts { Count, Positive, Price }
 
 pub type Name = Text where not it.is_blank(), "can't be blank"
 pub type Hundredths = Decimal(2)
@@ -7,8 +7,20 @@ pub type Knots = Hundredths where it > 0
 pub type FuelRate = Hundredths where it >= 0
 pub type Share = Int where 0 <= it <= 100
 pub type HourOfDay = Int where 0 <= it <= 23
+pub type Legs = List<Leg> where it.size > 0, "needs at least one leg"
+
+pub data Delivery {
+  yacht: Yacht,
+  from: Name,
+  port_fee: Price = 0,  // at `from`
+  legs: Legs,
+  crew: List<Person>,  // the skipper, and then her hands in the order that she'd take them
+  rates: Rates,
+  practice: Practice = Practice {},
+}
 
 pub data Yacht {
+  name: Name,
   tank_litres: Count,         // all of the tanks together
   litres_per_hour: FuelRate,  // under engine
   litres_aboard: Count = 0,   // in the tanks at the start
@@ -25,9 +37,22 @@ pub data Leg {
   motoring_percent: Share,         // of the time under way, and not of the distance
   port_hours: Count = 0,           // spent preparing or resting before casting off
   weather_percent: Count? = none,  // replaces the usual allowance for this leg
+  fuel_per_litre: Price? = none,   // replaces the usual price, where this leg starts
+  port_fee: Price = 0,             // at `to`
 }
 
-pub data Person { name: Name }
+pub data Person {
+  name: Name,
+  day_rate: Price,
+  fares_home: Map<Text, Price> = Map(),  // by the port that they might leave at
+}
+
+pub data Rates {
+  currency: Name = "ZAR",  // only a label, which every price shares
+  fuel_per_litre: Price,
+  fuel_can: Price,            // empty
+  provisions_per_day: Price,  // for one person
+}
 
 // A leg of at least this length needs at least this many people, counting the skipper.
 pub data CrewRule { from_miles: Count, crew: Positive }

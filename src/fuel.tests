@@ -1,5 +1,5 @@
 // This holds 100 litres in its tanks, and 160 with every can.
-const sloop = Yacht { tank_litres: 100, litres_per_hour: 2.5, max_cans: 3 }
+const sloop = Yacht { name: "Sloop", tank_litres: 100, litres_per_hour: 2.5, max_cans: 3 }
 
 fn needs(litres: [(Count, Count)]) -> List<Need> {
   litres.map(((burn, with_reserve)) => Need { burn, with_reserve })

@@ -4,6 +4,7 @@
 pub type Refusal =
   | too_few_crew(leg: Size, required: Int, listed: Int)
   | listed_twice(name: Text)
+  | no_fare_home(name: Text, from: Text)
   | too_much_fuel(leg: Size, needed: Int, capacity: Int)  // in litres
   | too_large  // A time, a volume or a price doesn't fit in 64 bits.
 
@@ -13,6 +14,7 @@ pub Refusal is Shown {
       :too_few_crew(leg, required, listed) =>
         "leg {leg + 1} needs a crew of {required}, but the crew list has {listed}"
       :listed_twice(name) => "{name} is on the crew list twice"
+      :no_fare_home(name, from) => "{name} leaves at {from}, but has no fare home from there"
       :too_much_fuel(leg, needed, capacity) => {
         "leg {leg + 1} needs {needed} L of fuel with its reserve, "
           + "but the tanks and permitted cans hold {capacity} L"

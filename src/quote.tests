@@ -1,0 +1,77 @@
+import ./amounts { Money }
+import ./delivery { Leg, Person, Rates, Yacht }
+
+fn person(name: Name, day_rate: Price, fares: List<(Text, Price)>) -> Person {
+  Person { name, day_rate, fares_home: Map.of_pairs(fares) }
+}
+
+// The first leg is 40 + 8 hours, and the second is 6 + 8 + 2, so they share day 3.
+fn to_knysna() -> Delivery {
+  Delivery {
+    yacht: Yacht {
+      name: "Petrel",
+      tank_litres: 40,
+      litres_per_hour: 2.5,
+      litres_aboard: 15,
+      max_cans: 2,
+    },
+    from: "Cape Town",
+    port_fee: 100,
+    legs: [
+      Leg {
+        to: "Mossel Bay",
+        miles: 240,
+        sail_knots: 5,
+        motor_knots: 7,
+        motoring_percent: 50,
+        port_fee: 350,
+      },
+      Leg {
+        to: "Knysna",
+        miles: 48,
+        sail_knots: 5,
+        motor_knots: 6,
+        motoring_percent: 100,
+        port_hours: 6,
+        fuel_per_litre: 25,
+        port_fee: 420.50,
+      },
+    ],
+    crew: [
+      person("Thandi", 2000, [("Knysna", 700)]),
+      person("Pieter", 900, [("Knysna", 0)]),
+      person("Aisha", 800, [("Mossel Bay", 450), ("Knysna", 600)]),
+      person("Sipho", 800, []),
+    ],
+    rates: Rates { fuel_per_litre: 21.95, fuel_can: 300, provisions_per_day: 180 },
+  }
+}
+
+test "a quote that was worked by hand" {
+  quote = price(to_knysna())
+  expect quote.legs.map(leg => (leg.crew_aboard, leg.fuel.bought)) == [(3, 45), (2, 14)]
+  expect quote.crew.map(member => member.stint.days()) == [3, 3, 3]
+  expect quote.fixed_fee == 11_100
+  expect quote.expenses == Expenses {
+    fuel: 1337.75,
+    cans: 300,
+    provisions: 1620,
+    port_fees: 870.50,
+    travel_home: 1150,
+    total: 5278.25,
+  }
+
+  expect quote.total == 16_378.25
+}
+
+test "a missing fare isn't taken to be free" {
+  var trip = to_knysna()
+  trip.crew[2] = person("Aisha", 800, [("Knysna", 600)])
+  expect price(trip) fails :no_fare_home("Aisha", "Mossel Bay")
+}
+
+test "a price that doesn't fit is refused" {
+  var trip = to_knysna()
+  trip.port_fee = Money.units(Int.max_value())
+  expect price(trip) fails :too_large
+}
