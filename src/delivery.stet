@@ -1,4 +1,5 @@
 // What the skipper enters.
+import json { Json }
 import ./amounts { Count, Positive, Price }
 
 pub type Name = Text where not it.is_blank(), "can't be blank"
@@ -9,7 +10,7 @@ pub type Share = Int where 0 <= it <= 100
 pub type HourOfDay = Int where 0 <= it <= 23
 pub type Legs = List<Leg> where it.size > 0, "needs at least one leg"
 
-pub data Delivery {
+pub data Delivery is Json {
   yacht: Yacht,
   from: Name,
   port_fee: Price = 0,  // at `from`
@@ -17,6 +18,13 @@ pub data Delivery {
   crew: List<Person>,  // the skipper, and then her hands in the order that she'd take them
   rates: Rates,
   practice: Practice = Practice {},
+}
+
+// Returns the port where the leg with this index starts.
+pub fn Delivery.port_before(self, leg: Size) -> Name {
+  require leg < @legs.size
+
+  if leg == 0 { @from } else { @legs[leg - 1].to }
 }
 
 pub data Yacht {

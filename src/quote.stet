@@ -7,6 +7,8 @@ import ./refusal { Refusal }
 import ./schedule { Timing }
 
 pub data Quote {
+  yacht: Name,
+  currency: Name,
   legs: List<LegPlan>,     // in the order of the delivery's legs
   crew: List<CrewMember>,  // those who sail, in the order of the crew list
   cans: Count,             // to buy
@@ -16,6 +18,9 @@ pub data Quote {
 }
 
 pub data LegPlan {
+  from: Name,
+  to: Name,
+  miles: Positive,
   timing: Timing,
   crew_required: Positive,
   crew_aboard: Count,
@@ -23,7 +28,16 @@ pub data LegPlan {
   fuel_cost: Price,
 }
 
-pub data CrewMember { name: Name, stint: Stint, pay: Price, provisions: Price, fare_home: Price }
+pub data CrewMember {
+  name: Name,
+  joins_at: Name,
+  leaves_at: Name,
+  stint: Stint,
+  day_rate: Price,
+  pay: Price,
+  provisions: Price,
+  fare_home: Price,
+}
 
 // These are estimates of what she'll pay others, which she passes on at cost.
 pub data Expenses {
@@ -42,7 +56,10 @@ fn engage(delivery: Delivery, place: Size, stint: Stint) -> CrewMember {
   leaves_at = delivery.legs[stint.last_leg].to
   CrewMember {
     name: person.name,
+    joins_at: delivery.port_before(stint.first_leg),
+    leaves_at,
     stint,
+    day_rate: person.day_rate,
     pay: cost_of(stint.days(), person.day_rate),
     provisions: cost_of(stint.days(), delivery.rates.provisions_per_day),
     fare_home: person.fares_home.get(leaves_at)
@@ -75,6 +92,9 @@ pub fn price(delivery: Delivery) -> Quote fails Refusal {
   var legs = List<LegPlan>()
   for i, leg in delivery.legs {
     legs.push(LegPlan {
+      from: delivery.port_before(i),
+      to: leg.to,
+      miles: leg.miles,
       timing: timings[i],
       crew_required: crew.required(leg.miles, practice.crew_rules),
       crew_aboard: stints.count(stint => stint.sails(i)),
@@ -90,5 +110,14 @@ pub fn price(delivery: Delivery) -> Quote fails Refusal {
   fixed_fee = total_of(members.map(member => member.pay))
   expenses = add_up_expenses(delivery, legs, members, cans)
   total = total_of([fixed_fee, expenses.total])
-  Quote { legs, crew: members, cans, fixed_fee, expenses, total }
+  Quote {
+    yacht: yacht.name,
+    currency: rates.currency,
+    legs,
+    crew: members,
+    cans,
+    fixed_fee,
+    expenses,
+    total,
+  }
 }
