@@ -4,6 +4,7 @@ import ./crew { Stint }
 import ./delivery { Delivery, Name }
 import ./fuel { Fuelling }
 import ./refusal { Refusal }
+import ./rules
 import ./schedule { Timing }
 
 pub data Quote {
@@ -67,12 +68,75 @@ fn engage(delivery: Delivery, place: Size, stint: Stint) -> CrewMember {
   }
 }
 
+fn engage_crew(delivery: Delivery, stints: [Stint]) -> List<CrewMember> {
+  require stints.size <= delivery.crew.size
+  require every stint in stints { stint.last_leg < delivery.legs.size }
+  claim if succeeds { result.map(member => member.stint) == stints }
+  claim if succeeds {
+    every place, member in result {
+      person = delivery.crew[place]
+      member.name == person.name
+        and member.pay == person.day_rate * member.stint.days()
+        and member.provisions == delivery.rates.provisions_per_day * member.stint.days()
+        and person.fares_home.get(delivery.legs[member.stint.last_leg].to) == member.fare_home
+    }
+  }
+
+  var members = List<CrewMember>()
+  for place, stint in stints { members.push(engage(delivery, place, stint)) }
+  members
+}
+
+fn plan_legs(
+  delivery: Delivery,
+  timings: [Timing],
+  stops: [Fuelling],
+  members: [CrewMember],
+) -> List<LegPlan> {
+  require timings.size == delivery.legs.size and stops.size == delivery.legs.size
+  claim if succeeds {
+    result.size == delivery.legs.size and every i, leg in result {
+      leg.timing == timings[i]
+        and leg.fuel == stops[i]
+        and leg.crew_aboard == members.count(member => member.stint.sails(i))
+        and leg.fuel_cost
+          == (delivery.legs[i].fuel_per_litre else delivery.rates.fuel_per_litre) * leg.fuel.bought
+    }
+  }
+
+  var legs = List<LegPlan>()
+  for i, leg in delivery.legs {
+    legs.push(LegPlan {
+      from: delivery.port_before(i),
+      to: leg.to,
+      miles: leg.miles,
+      timing: timings[i],
+      crew_required: crew.required(leg.miles, delivery.practice.crew_rules),
+      crew_aboard: members.count(member => member.stint.sails(i)),
+      fuel: stops[i],
+      fuel_cost: cost_of(stops[i].bought, leg.fuel_per_litre else delivery.rates.fuel_per_litre),
+    })
+  }
+
+  legs
+}
+
 fn add_up_expenses(
   delivery: Delivery,
   legs: [LegPlan],
   members: [CrewMember],
   can_count: Count,
 ) -> Expenses {
+  claim if succeeds {
+    result.fuel == legs.sum(leg => leg.fuel_cost)
+      and result.cans == delivery.rates.fuel_can * can_count
+      and result.provisions == members.sum(member => member.provisions)
+      and result.port_fees == delivery.port_fee + delivery.legs.sum(leg => leg.port_fee)
+      and result.travel_home == members.sum(member => member.fare_home)
+      and result.total
+        == result.fuel + result.cans + result.provisions + result.port_fees + result.travel_home
+  }
+
   fuel_cost = total_of(legs.map(leg => leg.fuel_cost))
   cans = cost_of(can_count, delivery.rates.fuel_can)
   provisions = total_of(members.map(member => member.provisions))
@@ -83,29 +147,29 @@ fn add_up_expenses(
 }
 
 pub fn price(delivery: Delivery) -> Quote fails Refusal {
+  claim if succeeds { rules.every_leg_is_crewed(delivery, result) }
+  claim if succeeds { rules.nobody_is_paid_twice(delivery, result) }
+  claim if succeeds { rules.no_day_is_unpaid(delivery, result) }
+  claim if succeeds { rules.fuel_fits_and_lasts(delivery, result) }
+  claim if succeeds {
+    every i, leg in delivery.legs {
+      result.legs[i].fuel.need == fuel.need(leg, delivery.yacht, delivery.practice.reserve_percent)
+    }
+  }
+
+  claim if succeeds { rules.no_fuel_is_bought_again(delivery, result) }
+  claim if succeeds { rules.everyone_gets_home(delivery, result) }
+  claim if succeeds { rules.expenses_are_at_cost(delivery, result) }
+  claim if succeeds { rules.fee_is_apart_from_expenses(result) }
+
   Delivery { yacht, rates, practice, .. } = delivery
   timings = schedule.plan(delivery.legs, practice)
   stints = crew.plan(delivery.legs, timings, delivery.crew, practice.crew_rules)
   needs = delivery.legs.map(leg => fuel.need(leg, yacht, practice.reserve_percent))
   stops = fuel.plan(needs, yacht)
 
-  var legs = List<LegPlan>()
-  for i, leg in delivery.legs {
-    legs.push(LegPlan {
-      from: delivery.port_before(i),
-      to: leg.to,
-      miles: leg.miles,
-      timing: timings[i],
-      crew_required: crew.required(leg.miles, practice.crew_rules),
-      crew_aboard: stints.count(stint => stint.sails(i)),
-      fuel: stops[i],
-      fuel_cost: cost_of(stops[i].bought, leg.fuel_per_litre else rates.fuel_per_litre),
-    })
-  }
-
-  var members = List<CrewMember>()
-  for place, stint in stints { members.push(engage(delivery, place, stint)) }
-
+  members = engage_crew(delivery, stints)
+  legs = plan_legs(delivery, timings, stops, members)
   cans = fuel.cans_to_buy(stops)
   fixed_fee = total_of(members.map(member => member.pay))
   expenses = add_up_expenses(delivery, legs, members, cans)

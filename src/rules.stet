@@ -1,0 +1,107 @@
+// The rules in NOTES.md, stated about a finished quote. `quote.price` claims each of them.
+import ./crew
+import ./delivery { Delivery }
+import ./fuel
+import ./quote { Quote }
+
+// The other rules take this for granted.
+pub spec fn lines_up(delivery: Delivery, quote: Quote) -> Bool {
+  quote.legs.size == delivery.legs.size
+    and quote.crew.size <= delivery.crew.size
+    and every place, member in quote.crew {
+      member.name == delivery.crew[place].name and member.stint.last_leg < delivery.legs.size
+    }
+}
+
+pub spec fn every_leg_is_crewed(delivery: Delivery, quote: Quote) -> Bool {
+  lines_up(delivery, quote) and every i, leg in delivery.legs {
+    aboard = quote.crew.count(member => member.stint.sails(i))
+    aboard >= 1
+      and quote.legs[i].crew_aboard == aboard
+      and every rule in delivery.practice.crew_rules {
+        if leg.miles >= rule.from_miles { aboard >= rule.crew }
+      }
+  }
+}
+
+// Nobody appears twice, and each gets one day's rate for each date from their first hour's to their
+// last hour's.
+pub spec fn nobody_is_paid_twice(delivery: Delivery, quote: Quote) -> Bool {
+  lines_up(delivery, quote)
+    and crew.are_distinct(delivery.crew)
+    and every place, member in quote.crew {
+      first_hour = quote.legs[member.stint.first_leg].timing.start
+      last_hour = quote.legs[member.stint.last_leg].timing.end - 1
+      member.pay == delivery.crew[place].day_rate * (last_hour / 24 - first_hour / 24 + 1)
+    }
+}
+
+// Every hour of a leg that someone sails is within their paid days.
+pub spec fn no_day_is_unpaid(delivery: Delivery, quote: Quote) -> Bool {
+  every place, member in quote.crew {
+    place < delivery.crew.size
+      and member.pay == delivery.crew[place].day_rate * member.stint.days()
+      and every i, leg in quote.legs {
+        if member.stint.sails(i) {
+          (member.stint.first_day - 1) * 24 <= leg.timing.start
+            and leg.timing.end <= member.stint.last_day * 24
+        }
+      }
+  }
+}
+
+pub spec fn fuel_fits_and_lasts(delivery: Delivery, quote: Quote) -> Bool {
+  every leg in quote.legs {
+    leg.fuel.need.with_reserve
+        <= leg.fuel.carried_over + leg.fuel.bought
+        <= fuel.capacity(delivery.yacht)
+      and leg.fuel.cans <= quote.cans <= delivery.yacht.max_cans
+  }
+}
+
+// Each leg starts with what the last one left, and fuel is only bought to make up a shortfall.
+pub spec fn no_fuel_is_bought_again(delivery: Delivery, quote: Quote) -> Bool {
+  every i, leg in quote.legs {
+    had = if i == 0 { delivery.yacht.litres_aboard } else { quote.legs[i - 1].fuel.left_over }
+    leg.fuel.carried_over == had
+      and leg.fuel.bought == max(leg.fuel.need.with_reserve - had, 0)
+      and leg.fuel.left_over == had + leg.fuel.bought - leg.fuel.need.burn
+  }
+}
+
+pub spec fn everyone_gets_home(delivery: Delivery, quote: Quote) -> Bool {
+  lines_up(delivery, quote)
+    and quote.expenses.travel_home == quote.crew.sum(member => member.fare_home)
+    and every place, member in quote.crew {
+      delivery.crew[place].fares_home.get(delivery.legs[member.stint.last_leg].to)
+        == member.fare_home
+    }
+}
+
+pub spec fn expenses_are_at_cost(delivery: Delivery, quote: Quote) -> Bool {
+  rates = delivery.rates
+  expenses = quote.expenses
+  lines_up(delivery, quote)
+    and every i, leg in quote.legs {
+      leg.fuel_cost == (delivery.legs[i].fuel_per_litre else rates.fuel_per_litre) * leg.fuel.bought
+    }
+    and every member in quote.crew {
+      member.provisions == rates.provisions_per_day * member.stint.days()
+    }
+    and expenses.fuel == quote.legs.sum(leg => leg.fuel_cost)
+    and expenses.cans == rates.fuel_can * quote.cans
+    and expenses.provisions == quote.crew.sum(member => member.provisions)
+    and expenses.port_fees == delivery.port_fee + delivery.legs.sum(leg => leg.port_fee)
+}
+
+pub spec fn fee_is_apart_from_expenses(quote: Quote) -> Bool {
+  expenses = quote.expenses
+  quote.fixed_fee == quote.crew.sum(member => member.pay)
+    and expenses.total
+      == expenses.fuel
+        + expenses.cans
+        + expenses.provisions
+        + expenses.port_fees
+        + expenses.travel_home
+    and quote.total == quote.fixed_fee + expenses.total
+}
