@@ -1,6 +1,9 @@
 // yacht-quote [FILE]
 //
 // Reads a delivery as JSON from the named file, or from standard input, and prints its quote.
+
+must not panic
+
 import cli
 import io
 import json
