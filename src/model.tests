@@ -1,0 +1,165 @@
+// Compares quotes with a slow model, which sails an hour at a time, pumps a litre at a time and
+// ticks off each person's days in a set. It calls none of the library's code.
+import ./amounts { Money }
+import ./delivery {
+  CrewRule, Delivery, Hundredths, HourOfDay, Leg, Person, Practice, Rates, Share, Yacht,
+}
+import ./quote
+import ./refusal { Refusal }
+
+type Few = Int where 0 <= it <= 4
+type Small = Int where 0 <= it <= 60
+type Miles = Int where 1 <= it <= 300
+type Speed = Int where 150 <= it <= 900  // in hundredths of a knot
+type Cents = Int where 0 <= it <= 500_000
+type Legs = List<Hop> where 1 <= it.size <= 6
+
+data Hop {
+  miles: Miles,
+  sail: Speed,
+  motor: Speed,
+  motoring: Share,
+  port_hours: Small,
+  weather: Small?,
+  fuel_price: Cents?,
+  port_fee: Cents,
+}
+
+data Sample {
+  hops: Legs,
+  rules: List<(Miles, Few)>,
+  start_hour: HourOfDay,
+  weather: Small,
+  reserve: Small,
+  thirst: Small,
+  aboard: Small,
+  max_cans: Few,
+  is_short_handed: Bool,
+}
+
+const names: List<Text> = ["Thandi", "Pieter", "Aisha", "Sipho", "Johan"]
+
+// Every rate and fare is different, so that using the wrong one shows.
+fn Sample.delivery(self) -> Delivery {
+  Delivery {
+    yacht: Yacht {
+      name: "Petrel",
+      tank_litres: 60,
+      litres_per_hour: Hundredths.units(@thirst * 7),
+      litres_aboard: @aboard,
+      max_cans: @max_cans,
+      can_litres: 25,
+    },
+    from: "Cape Town",
+    port_fee: 12.34,
+    legs: List.filled_by(@hops.size, i => Leg {
+      to: "Port {i}",
+      miles: @hops[i].miles,
+      sail_knots: Hundredths.units(@hops[i].sail),
+      motor_knots: Hundredths.units(@hops[i].motor),
+      motoring_percent: @hops[i].motoring,
+      port_hours: @hops[i].port_hours,
+      weather_percent: @hops[i].weather,
+      fuel_per_litre: @hops[i].fuel_price.map(cents => Money.units(cents)),
+      port_fee: Money.units(@hops[i].port_fee),
+    }),
+    crew: List.filled_by(if @is_short_handed { 3 } else { 5 }, place => Person {
+      name: names[place],
+      day_rate: Money(2000 - place * 301),
+      fares_home: Map.of_pairs(
+        List.filled_by(@hops.size, i => ("Port {i}", Money(place * 100 + i)))
+      ),
+    }),
+    rates: Rates { fuel_per_litre: 21.95, fuel_can: 299.99, provisions_per_day: 180.50 },
+    practice: Practice {
+      start_hour: @start_hour,
+      weather_percent: @weather,
+      reserve_percent: @reserve,
+      crew_rules: @rules.map(((from_miles, hands)) => CrewRule { from_miles, crew: hands + 1 }),
+    },
+  }
+}
+
+type Outcome =
+  | priced(fee: Money, expenses: Money, days: List<Int>, bought: List<Int>)
+  | refused(Refusal)
+
+fn least(is_enough: fn(Int) -> Bool) -> Int {
+  var n = 0
+  while not is_enough(n) { n += 1 }
+  n
+}
+
+fn modeled(trip: Delivery) -> Outcome {
+  Delivery { yacht, rates, practice, .. } = trip
+  sizes = trip.legs.map(leg => least(n => {
+    n >= 1 and practice.crew_rules.all(rule => leg.miles < rule.from_miles or n >= rule.crew)
+  }))
+
+  if sizes.find_where(size => size > trip.crew.size) is some(leg) {
+    return :refused(:too_few_crew(leg, sizes[leg], trip.crew.size))
+  }
+
+  var hour: Int = practice.start_hour, litres: Int = yacht.litres_aboard, cans = 0
+  var expenses: Money = trip.port_fee, bought = List<Int>(), worked = Set<(Int, Int)>()
+  for i, leg in trip.legs {
+    // An hour under way covers this many ten-thousandths of a mile.
+    share = leg.motoring_percent
+    run = leg.sail_knots.units * (100 - share) + leg.motor_knots.units * share
+    at_sea = least(hours => hours * run >= leg.miles * 10_000)
+    weather =
+      least(hours => hours * 100 >= at_sea * (leg.weather_percent else practice.weather_percent))
+    for place, person in trip.crew {
+      is_needed_later = sizes[i + 1..].any(size => size > place)
+      if sizes[i] > place or (is_needed_later and sizes[..i].any(size => size > place)) {
+        for passed in 0..leg.port_hours + at_sea + weather {
+          _ = worked.add((place, (hour + passed) / 24))
+        }
+
+        if not is_needed_later {
+          expenses += person.fares_home.get(leg.to) else panic("all have fares")
+        }
+      }
+    }
+
+    hour += leg.port_hours + at_sea + weather
+
+    // The engine uses share / 100 * rate / 100 litres in each hour's run.
+    burn = least(n => n * 10_000 * run >= leg.miles * 10_000 * share * yacht.litres_per_hour.units)
+    needed = least(n => n * 100 >= burn * (100 + practice.reserve_percent))
+    bought.push(0)
+    while litres < needed {
+      if litres == yacht.tank_litres + cans * yacht.can_litres {
+        if cans == yacht.max_cans { return :refused(:too_much_fuel(i, needed, litres)) }
+        cans += 1
+        expenses += rates.fuel_can
+      }
+
+      litres += 1
+      bought[i] += 1
+      expenses += leg.fuel_per_litre else rates.fuel_per_litre
+    }
+
+    litres -= burn
+    expenses += leg.port_fee
+  }
+
+  var fee: Money = 0, days = List.filled(trip.crew.size, 0)
+  for (place, _) in worked {
+    days[place] += 1
+    fee += trip.crew[place].day_rate
+    expenses += rates.provisions_per_day
+  }
+
+  :priced(fee, expenses, days.filter(count => count > 0), bought)
+}
+
+fn quoted(trip: Delivery) -> Outcome {
+  priced = quote.price(trip) catch e { return :refused(e) }
+  days: List<Int> = priced.crew.map(member => member.stint.days())
+  :priced(priced.fixed_fee, priced.expenses.total, days, priced.legs.map(leg => leg.fuel.bought))
+}
+
+test "a quote, or its refusal, matches the model" (sample: Sample) {
+  expect quoted(sample.delivery()) == modeled(sample.delivery())
+}
