@@ -84,6 +84,7 @@ pub fn plan(legs: [Leg], timings: [Timing], people: [Person], rules: [CrewRule])
 
   var stints = List<Stint>()
   while stint_for(stints.size, needs, timings) is some(next) {
+    decreases people.size - stints.size
     invariant every i, need in needs {
       stints.count(stint => stint.sails(i)) >= min(need, stints.size)
     }

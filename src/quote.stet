@@ -70,7 +70,7 @@ fn engage(delivery: Delivery, place: Size, stint: Stint) -> CrewMember {
 
 fn engage_crew(delivery: Delivery, stints: [Stint]) -> List<CrewMember> {
   require stints.size <= delivery.crew.size
-  require every stint in stints { stint.last_leg < delivery.legs.size }
+  proved require every stint in stints { stint.last_leg < delivery.legs.size }
   claim if succeeds { result.map(member => member.stint) == stints }
   claim if succeeds {
     every place, member in result {
