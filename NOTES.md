@@ -18,3 +18,21 @@
 4. Fuel left over is never bought again, and no leg starts short of fuel.
 5. Everyone who sails gets one trip home, from the port where they leave.
 6. The fixed fee holds no expenses, expenses carry no markup, and the total is just those two.
+
+## Other rules
+- A day is a calendar day at the first port. Time zones are ignored, and any part of a day is paid
+  and provisioned in full. Arriving at midnight doesn't start another day.
+- Hours at sea, hours for weather, litres burned and litres in reserve are each rounded up, leg by
+  leg. Money is never rounded.
+- Time in port and time allowed for weather are paid and provisioned, but burn no fuel. Days spent
+  travelling home aren't paid.
+- People are taken from the top of the crew list. Each joins for the first leg that needs them, with
+  its time in port, and leaves after the last. They stay aboard, paid, for shorter legs in between.
+- Two names on the crew list that differ only in case, or in spaces at either end, are one person,
+  and the list is refused.
+- A port in `fares_home` has to be spelled exactly as in the leg. A missing fare is refused, so
+  someone who lives where they leave needs a fare of 0.
+- Fuel is taken to be on sale at every port. Each leg buys just what it lacks, even if fuel costs
+  more at the next port, and what's left at the end stays with the yacht.
+- The yacht starts with no cans. They're bought once, enough for the leg that uses most.
+- No figure has an upper limit, but a delivery is refused if its arithmetic doesn't fit in 64 bits.
