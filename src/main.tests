@@ -6,6 +6,11 @@ const knysna: [u8] = embed "../examples/knysna.json"
 // The figures in this one are worked by hand in quote.tests.
 const knysna_quote: [u8] = embed "../examples/knysna.txt"
 
+const swakopmund: [u8] = embed "../examples/swakopmund.json"
+
+// These figures were worked by hand too. The legs end at hours 43, 154, 195, 240 and 252.
+const swakopmund_quote: [u8] = embed "../examples/swakopmund.txt"
+
 fn with_tool(scene: fn()) {
   scenarios.run(main, autostart: false, files: [("knysna.json", knysna.utf8_lossy())], scene)
 }
@@ -24,6 +29,14 @@ test "a delivery is read from a file or from standard input" with scenarios {
     quoted = CommandResult { stdout: knysna_quote.utf8_lossy() }
     expect run_command("knysna.json") == quoted
     expect run_command("", input: knysna.utf8_lossy()) == quoted
+  })
+}
+
+// Aisha joins at Saldanha on day 2, and stays aboard to Spencer Bay though that leg needs only two.
+test "a quote shows a late joiner, who's aboard each leg, and its currency" with scenarios {
+  with_tool(() => {
+    expect run_command("", input: swakopmund)
+      == CommandResult { stdout: swakopmund_quote.utf8_lossy() }
   })
 }
 
