@@ -1,5 +1,5 @@
 // These tests run the real main on a simulated machine.
-import server/scenarios { CommandResult, run_command }
+import server/scenarios { CommandResult, run_command, start_command }
 
 const knysna: [u8] = embed "../examples/knysna.json"
 
@@ -72,6 +72,23 @@ test "bad input is pointed out, and exits with 2" with scenarios {
     expect run_changed("21.95", "21.955")
       == stopped(2, `"rates.fuel_per_litre": must have at most 2 digits after the point`)
     expect run_changed("Aisha", " ") == stopped(2, `"crew[2].name": can't be blank`)
+  })
+}
+
+test "a wrong command line is pointed out, and exits with 2" with scenarios {
+  with_tool(() => {
+    expect run_command("--cheap knysna.json") == stopped(2, "unknown option --cheap (see --help)")
+  })
+}
+
+test "a quote that can't be written exits with 3" with scenarios {
+  with_tool(() => {
+    command = start_command("")
+    command.close_output()
+    command.type_bytes(knysna)
+    command.close_input()
+    expect command.wait_for_exit(1s) == 3
+    expect command.stderr() == "yacht-quote: output was lost: \"standard output\": it's closed\n"
   })
 }
 
