@@ -14,13 +14,15 @@ pub fn Stint.sails(self, leg: Int) -> Bool { @first_leg <= leg <= @last_leg }
 // Days are counted over the whole stint and not leg by leg, so one that two legs share counts once.
 pub fn Stint.days(self) -> Positive { @last_day - @first_day + 1 }
 
-// Returns the most that any rule asks of a leg, or 1 for the skipper if none applies.
-pub fn required(miles: Int, rules: [CrewRule]) -> Positive {
-  claim every rule in rules {
-    if miles >= rule.from_miles { result >= rule.crew }
-  }
+// This count is the most that any rule asks of a leg, or 1 for the skipper if none applies.
+pub spec fn is_required(count: Int, miles: Int, rules: [CrewRule]) -> Bool {
+  every rule in rules {
+    if miles >= rule.from_miles { count >= rule.crew }
+  } and (count == 1 or any rule in rules { miles >= rule.from_miles and count == rule.crew })
+}
 
-  claim result == 1 or any rule in rules { miles >= rule.from_miles and result == rule.crew }
+pub fn required(miles: Int, rules: [CrewRule]) -> Positive {
+  claim is_required(result, miles, rules)
 
   rules.filter(rule => miles >= rule.from_miles).max_by(rule => rule.crew)?.crew else 1
 }

@@ -76,6 +76,9 @@ fn engage_crew(delivery: Delivery, stints: [Stint]) -> List<CrewMember> {
     every place, member in result {
       person = delivery.crew[place]
       member.name == person.name
+        and member.joins_at == delivery.port_before(member.stint.first_leg)
+        and member.leaves_at == delivery.legs[member.stint.last_leg].to
+        and member.day_rate == person.day_rate
         and member.pay == person.day_rate * member.stint.days()
         and member.provisions == delivery.rates.provisions_per_day * member.stint.days()
         and person.fares_home.get(delivery.legs[member.stint.last_leg].to) == member.fare_home
@@ -96,7 +99,11 @@ fn plan_legs(
   require timings.size == delivery.legs.size and stops.size == delivery.legs.size
   claim if succeeds {
     result.size == delivery.legs.size and every i, leg in result {
-      leg.timing == timings[i]
+      leg.from == delivery.port_before(i)
+        and leg.to == delivery.legs[i].to
+        and leg.miles == delivery.legs[i].miles
+        and leg.timing == timings[i]
+        and leg.crew_required == crew.required(leg.miles, delivery.practice.crew_rules)
         and leg.fuel == stops[i]
         and leg.crew_aboard == members.count(member => member.stint.sails(i))
         and leg.fuel_cost
@@ -147,6 +154,9 @@ fn add_up_expenses(
 }
 
 pub fn price(delivery: Delivery) -> Quote fails Refusal {
+  claim if succeeds { rules.repeats_what_was_entered(delivery, result) }
+  claim if succeeds { rules.shows_where_people_join_and_leave(result) }
+  claim if succeeds { rules.shows_the_crew_required(delivery, result) }
   claim if succeeds { rules.every_leg_is_crewed(delivery, result) }
   claim if succeeds { rules.nobody_is_paid_twice(delivery, result) }
   claim if succeeds { rules.no_day_is_unpaid(delivery, result) }

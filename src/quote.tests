@@ -64,6 +64,18 @@ test "a quote that was worked by hand" {
   expect quote.total == 16_378.25
 }
 
+test "a hand who joins later stays aboard for a leg that requires fewer" {
+  var trip = to_knysna()
+  trip.legs = [("Hout Bay", 20), ("Mossel Bay", 230), ("Sedgefield", 40), ("Knysna", 200)].map(
+    ((to, miles)) => Leg { to, miles, sail_knots: 5, motor_knots: 5, motoring_percent: 0 }
+  )
+
+  quote = price(trip)
+  expect quote.legs.map(leg => leg.crew_required) == [2, 3, 2, 3]
+  expect quote.legs.map(leg => leg.crew_aboard) == [2, 3, 3, 3]
+  expect quote.crew.map(member => member.joins_at) == ["Cape Town", "Cape Town", "Hout Bay"]
+}
+
 test "a missing fare isn't taken to be free" {
   var trip = to_knysna()
   trip.crew[2] = person("Aisha", 800, [("Knysna", 600)])

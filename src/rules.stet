@@ -13,6 +13,38 @@ pub spec fn lines_up(delivery: Delivery, quote: Quote) -> Bool {
     }
 }
 
+// The names, ports, miles and rates that a quote shows are the ones that were entered.
+pub spec fn repeats_what_was_entered(delivery: Delivery, quote: Quote) -> Bool {
+  lines_up(delivery, quote)
+    and quote.yacht == delivery.yacht.name
+    and quote.currency == delivery.rates.currency
+    and quote.legs[0].from == delivery.from
+    and every i in 1..quote.legs.size { quote.legs[i].from == quote.legs[i - 1].to }
+    and every i, leg in delivery.legs {
+      quote.legs[i].to == leg.to and quote.legs[i].miles == leg.miles
+    }
+    and every place, member in quote.crew { member.day_rate == delivery.crew[place].day_rate }
+}
+
+// Each person is shown joining where and when their first leg starts, and leaving as their last
+// ends.
+pub spec fn shows_where_people_join_and_leave(quote: Quote) -> Bool {
+  every member in quote.crew {
+    member.stint.last_leg < quote.legs.size
+      and member.joins_at == quote.legs[member.stint.first_leg].from
+      and member.leaves_at == quote.legs[member.stint.last_leg].to
+      and member.stint.first_day == quote.legs[member.stint.first_leg].timing.start / 24 + 1
+      and member.stint.last_day == (quote.legs[member.stint.last_leg].timing.end - 1) / 24 + 1
+  }
+}
+
+// A leg's `crew_required` is the most that any rule asks of it, or 1 if none applies.
+pub spec fn shows_the_crew_required(delivery: Delivery, quote: Quote) -> Bool {
+  lines_up(delivery, quote) and every i, leg in delivery.legs {
+    crew.is_required(quote.legs[i].crew_required, leg.miles, delivery.practice.crew_rules)
+  }
+}
+
 pub spec fn every_leg_is_crewed(delivery: Delivery, quote: Quote) -> Bool {
   lines_up(delivery, quote) and every i, leg in delivery.legs {
     aboard = quote.crew.count(member => member.stint.sails(i))
