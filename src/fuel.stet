@@ -15,7 +15,27 @@ pub data Fuelling {
   left_over: Count,
 }
 
+// The fewest litres that run the engine for its share of the time under way.
+pub spec fn litres_burned(leg: Leg, yacht: Yacht) -> Int {
+  claim result * schedule.hourly_run(leg)
+    >= leg.miles * leg.motoring_percent * yacht.litres_per_hour.units
+
+  // The leg takes miles * 10,000 / hourly_run hours. The share and the rate are each in hundredths.
+  used = leg.miles * 10_000 * leg.motoring_percent * yacht.litres_per_hour.units
+  used.ceil_div(schedule.hourly_run(leg) * 100 * 100)
+}
+
+// The fewest litres that cover the burn and its reserve.
+pub spec fn litres_needed(leg: Leg, yacht: Yacht, reserve_percent: Count) -> Int {
+  (litres_burned(leg, yacht) * (100 + reserve_percent)).ceil_div(100)
+}
+
 pub fn need(leg: Leg, yacht: Yacht, reserve_percent: Count) -> Need {
+  claim if succeeds { result.burn == litres_burned(leg, yacht) }
+  claim if succeeds {
+    result.with_reserve == litres_needed(leg, yacht, reserve_percent)
+  }
+
   // This is miles / speed * share * rate, where the units' powers of ten cancel out. It doesn't use
   // the leg's sea hours, which have been rounded.
   scaled = multiply(multiply(leg.miles, leg.motoring_percent), yacht.litres_per_hour.units)

@@ -160,13 +160,10 @@ pub fn price(delivery: Delivery) -> Quote fails Refusal {
   claim if succeeds { rules.every_leg_is_crewed(delivery, result) }
   claim if succeeds { rules.nobody_is_paid_twice(delivery, result) }
   claim if succeeds { rules.no_day_is_unpaid(delivery, result) }
+  claim if succeeds { rules.hours_follow_the_legs(delivery, result) }
   claim if succeeds { rules.fuel_fits_and_lasts(delivery, result) }
-  claim if succeeds {
-    every i, leg in delivery.legs {
-      result.legs[i].fuel.need == fuel.need(leg, delivery.yacht, delivery.practice.reserve_percent)
-    }
-  }
-
+  claim if succeeds { rules.litres_follow_the_legs(delivery, result) }
+  claim if succeeds { rules.never_runs_dry(delivery, result) }
   claim if succeeds { rules.no_fuel_is_bought_again(delivery, result) }
   claim if succeeds { rules.everyone_gets_home(delivery, result) }
   claim if succeeds { rules.expenses_are_at_cost(delivery, result) }
@@ -180,6 +177,11 @@ pub fn price(delivery: Delivery) -> Quote fails Refusal {
 
   members = engage_crew(delivery, stints)
   legs = plan_legs(delivery, timings, stops, members)
+  prove every i, leg in legs { leg.crew_aboard == stints.count(stint => stint.sails(i)) }
+  prove every i, leg in legs {
+    leg.fuel.carried_over + leg.fuel.bought >= fuel.litres_burned(delivery.legs[i], yacht)
+  }
+
   cans = fuel.cans_to_buy(stops)
   fixed_fee = total_of(members.map(member => member.pay))
   expenses = add_up_expenses(delivery, legs, members, cans)

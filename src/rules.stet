@@ -3,6 +3,7 @@ import ./crew
 import ./delivery { Delivery }
 import ./fuel
 import ./quote { Quote }
+import ./schedule
 
 // The other rules take this for granted.
 pub spec fn lines_up(delivery: Delivery, quote: Quote) -> Bool {
@@ -79,6 +80,36 @@ pub spec fn no_day_is_unpaid(delivery: Delivery, quote: Quote) -> Bool {
             and leg.timing.end <= member.stint.last_day * 24
         }
       }
+  }
+}
+
+// The clock runs from the start hour without a gap, and gives each leg just the hours that it
+// takes.
+pub spec fn hours_follow_the_legs(delivery: Delivery, quote: Quote) -> Bool {
+  lines_up(delivery, quote)
+    and quote.legs[0].timing.start == delivery.practice.start_hour
+    and every i in 1..quote.legs.size { quote.legs[i].timing.start == quote.legs[i - 1].timing.end }
+    and every i, leg in delivery.legs {
+      schedule.is_time_for(quote.legs[i].timing, leg, delivery.practice)
+    }
+}
+
+pub spec fn litres_follow_the_legs(delivery: Delivery, quote: Quote) -> Bool {
+  lines_up(delivery, quote) and every i, leg in delivery.legs {
+    need = quote.legs[i].fuel.need
+    need.burn == fuel.litres_burned(leg, delivery.yacht)
+      and need.with_reserve
+        == fuel.litres_needed(leg, delivery.yacht, delivery.practice.reserve_percent)
+  }
+}
+
+// This is the harm that the fuel rules are there to stop. It's stated from what was entered, with
+// no rounding: the fuel aboard would run the engine for all of the leg's motoring.
+pub spec fn never_runs_dry(delivery: Delivery, quote: Quote) -> Bool {
+  lines_up(delivery, quote) and every i, leg in delivery.legs {
+    aboard = quote.legs[i].fuel.carried_over + quote.legs[i].fuel.bought
+    aboard * schedule.hourly_run(leg)
+      >= leg.miles * leg.motoring_percent * delivery.yacht.litres_per_hour.units
   }
 }
 

@@ -18,15 +18,34 @@ pub fn Timing.first_day(self) -> Positive { @start / 24 + 1 }
 // A leg that ends on the stroke of midnight doesn't reach into the next day.
 pub fn Timing.last_day(self) -> Positive { (@end - 1) / 24 + 1 }
 
+// How far the yacht goes in an hour under way, in ten-thousandths of a mile.
+pub spec fn hourly_run(leg: Leg) -> Int {
+  claim result > 0
+
+  leg.sail_knots.units * (100 - leg.motoring_percent) + leg.motor_knots.units * leg.motoring_percent
+}
+
+// The hours at sea are the fewest that cover the miles, and those for weather are the fewest that
+// cover their percentage.
+pub spec fn is_time_for(timing: Timing, leg: Leg, practice: Practice) -> Bool {
+  Timing { sea_hours, weather_hours, .. } = timing
+  percent = leg.weather_percent else practice.weather_percent
+  timing.port_hours == leg.port_hours
+    and (sea_hours - 1) * hourly_run(leg) < leg.miles * 10_000 <= sea_hours * hourly_run(leg)
+    and (weather_hours - 1) * 100 < sea_hours * percent <= weather_hours * 100
+}
+
 // Returns the leg's average speed, in ten-thousandths of a knot so that nothing is rounded.
 pub fn average_speed(leg: Leg) -> Positive {
+  claim if succeeds { result == hourly_run(leg) }
+
   sailing = multiply(leg.sail_knots.units, 100 - leg.motoring_percent)
   motoring = multiply(leg.motor_knots.units, leg.motoring_percent)
   add(sailing, motoring)
 }
 
 fn time_leg(leg: Leg, start: Count, practice: Practice) -> Timing {
-  claim if succeeds { result.start == start }
+  claim if succeeds { result.start == start and is_time_for(result, leg, practice) }
 
   sea_hours = multiply(leg.miles, 10_000).ceil_div(average_speed(leg))
   weather_hours = percent_of(sea_hours, leg.weather_percent else practice.weather_percent)
@@ -49,6 +68,11 @@ pub spec fn is_in_order(timings: [Timing]) -> Bool {
 pub fn plan(legs: [Leg], practice: Practice) -> List<Timing> {
   claim if succeeds {
     result.size == legs.size and is_unbroken(result) and is_in_order(result)
+  }
+
+  claim if succeeds and legs.size > 0 { result[0].start == practice.start_hour }
+  claim if succeeds {
+    every i, leg in legs { is_time_for(result[i], leg, practice) }
   }
 
   var timings = List<Timing>()
