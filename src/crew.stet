@@ -9,7 +9,12 @@ import ./schedule { Timing }
 pub data Stint { first_leg: Size, last_leg: Size, first_day: Positive, last_day: Positive }
   where first_leg <= last_leg and first_day <= last_day
 
-pub fn Stint.sails(self, leg: Int) -> Bool { @first_leg <= leg <= @last_leg }
+pub fn Stint.sails(self, leg: Int) -> Bool {
+  // The rules count a leg's crew with this too, so they couldn't show a slip in it.
+  claim result == not (leg < @first_leg or leg > @last_leg)
+
+  @first_leg <= leg <= @last_leg
+}
 
 // Days are counted over the whole stint and not leg by leg, so one that two legs share counts once.
 pub fn Stint.days(self) -> Positive { @last_day - @first_day + 1 }
@@ -25,6 +30,21 @@ pub fn required(miles: Int, rules: [CrewRule]) -> Positive {
   claim is_required(result, miles, rules)
 
   rules.filter(rule => miles >= rule.from_miles).max_by(rule => rule.crew)?.crew else 1
+}
+
+// The leg can't sail without whoever has this place on the crew list. The skipper's place is 0.
+pub spec fn is_needed(place: Int, leg: Leg, rules: [CrewRule]) -> Bool {
+  place == 0 or any rule in rules { leg.miles >= rule.from_miles and rule.crew > place }
+}
+
+// The stint runs from the first leg that needs this person to the last.
+pub spec fn is_stint_of(stint: Stint, place: Int, legs: [Leg], rules: [CrewRule]) -> Bool {
+  stint.last_leg < legs.size
+    and is_needed(place, legs[stint.first_leg], rules)
+    and is_needed(place, legs[stint.last_leg], rules)
+    and every i, leg in legs {
+      if is_needed(place, leg, rules) { stint.first_leg <= i <= stint.last_leg }
+    }
 }
 
 // Names that differ only in case, or in spaces at either end, are taken for the same person.
@@ -76,6 +96,14 @@ pub fn plan(legs: [Leg], timings: [Timing], people: [Person], rules: [CrewRule])
         and stint.first_day == timings[stint.first_leg].first_day()
         and stint.last_day == timings[stint.last_leg].last_day()
     }
+  }
+
+  claim if succeeds {
+    every place, stint in result { is_stint_of(stint, place, legs, rules) }
+  }
+
+  claim if succeeds {
+    every leg in legs { not is_needed(result.size, leg, rules) }
   }
 
   check_distinct(people)

@@ -54,14 +54,15 @@ fn cans_for(litres: Count, yacht: Yacht) -> Count {
   max(litres - yacht.tank_litres, 0).ceil_div(yacht.can_litres)
 }
 
-// The leg sets out with all that it needs, in the tanks and permitted cans, and only what was
-// lacking is bought.
+// The leg sets out with all that it needs, in the tanks and the fewest permitted cans, and only
+// what was lacking is bought.
 pub spec fn is_sound(stop: Fuelling, yacht: Yacht) -> Bool {
   aboard = stop.carried_over + stop.bought
   aboard >= stop.need.with_reserve
     and (stop.bought == 0 or aboard == stop.need.with_reserve)
     and stop.cans <= yacht.max_cans
     and aboard <= yacht.tank_litres + stop.cans * yacht.can_litres
+    and (stop.cans == 0 or aboard > yacht.tank_litres + (stop.cans - 1) * yacht.can_litres)
     and stop.left_over == aboard - stop.need.burn
 }
 

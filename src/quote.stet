@@ -73,6 +73,12 @@ fn engage_crew(delivery: Delivery, stints: [Stint]) -> List<CrewMember> {
   proved require every stint in stints { stint.last_leg < delivery.legs.size }
   claim if succeeds { result.map(member => member.stint) == stints }
   claim if succeeds {
+    every i in 0..delivery.legs.size {
+      result.count(member => member.stint.sails(i)) == stints.count(stint => stint.sails(i))
+    }
+  }
+
+  claim if succeeds {
     every place, member in result {
       person = delivery.crew[place]
       member.name == person.name
@@ -158,12 +164,14 @@ pub fn price(delivery: Delivery) -> Quote fails Refusal {
   claim if succeeds { rules.shows_where_people_join_and_leave(result) }
   claim if succeeds { rules.shows_the_crew_required(delivery, result) }
   claim if succeeds { rules.every_leg_is_crewed(delivery, result) }
+  claim if succeeds { rules.nobody_is_spare(delivery, result) }
   claim if succeeds { rules.nobody_is_paid_twice(delivery, result) }
   claim if succeeds { rules.no_day_is_unpaid(delivery, result) }
   claim if succeeds { rules.hours_follow_the_legs(delivery, result) }
   claim if succeeds { rules.fuel_fits_and_lasts(delivery, result) }
   claim if succeeds { rules.litres_follow_the_legs(delivery, result) }
   claim if succeeds { rules.never_runs_dry(delivery, result) }
+  claim if succeeds { rules.cans_are_just_enough(delivery, result) }
   claim if succeeds { rules.no_fuel_is_bought_again(delivery, result) }
   claim if succeeds { rules.everyone_gets_home(delivery, result) }
   claim if succeeds { rules.expenses_are_at_cost(delivery, result) }
@@ -177,7 +185,6 @@ pub fn price(delivery: Delivery) -> Quote fails Refusal {
 
   members = engage_crew(delivery, stints)
   legs = plan_legs(delivery, timings, stops, members)
-  prove every i, leg in legs { leg.crew_aboard == stints.count(stint => stint.sails(i)) }
   prove every i, leg in legs {
     leg.fuel.carried_over + leg.fuel.bought >= fuel.litres_burned(delivery.legs[i], yacht)
   }

@@ -57,6 +57,13 @@ pub spec fn every_leg_is_crewed(delivery: Delivery, quote: Quote) -> Bool {
   }
 }
 
+// The owner pays only for people whom a leg needs, from the first such leg to the last.
+pub spec fn nobody_is_spare(delivery: Delivery, quote: Quote) -> Bool {
+  every place, member in quote.crew {
+    crew.is_stint_of(member.stint, place, delivery.legs, delivery.practice.crew_rules)
+  }
+}
+
 // Nobody appears twice, and each gets one day's rate for each date from their first hour's to their
 // last hour's.
 pub spec fn nobody_is_paid_twice(delivery: Delivery, quote: Quote) -> Bool {
@@ -120,6 +127,17 @@ pub spec fn fuel_fits_and_lasts(delivery: Delivery, quote: Quote) -> Bool {
         <= fuel.capacity(delivery.yacht)
       and leg.fuel.cans <= quote.cans <= delivery.yacht.max_cans
   }
+}
+
+// Each leg's cans hold what the tanks can't, with none to spare, and some leg uses all that are
+// bought.
+pub spec fn cans_are_just_enough(delivery: Delivery, quote: Quote) -> Bool {
+  yacht = delivery.yacht
+  every leg in quote.legs {
+    in_cans = leg.fuel.carried_over + leg.fuel.bought - yacht.tank_litres
+    in_cans <= leg.fuel.cans * yacht.can_litres
+      and (leg.fuel.cans == 0 or in_cans > (leg.fuel.cans - 1) * yacht.can_litres)
+  } and (quote.cans == 0 or any leg in quote.legs { leg.fuel.cans == quote.cans })
 }
 
 // Each leg starts with what the last one left, and fuel is only bought to make up a shortfall.
