@@ -56,11 +56,27 @@ pub spec fn are_distinct(people: [Person]) -> Bool {
   }
 }
 
+// Someone by this name comes after another entry for the same person.
+pub spec fn is_listed_twice(name: Str, people: [Person]) -> Bool {
+  any later in 0..people.size {
+    people[later].name == name and any earlier in 0..later {
+      unicode.name_key(people[earlier].name) == unicode.name_key(people[later].name)
+    }
+  }
+}
+
 fn check_distinct(people: [Person]) {
   claim succeeds == are_distinct(people)
+  claim if fails refusal {
+    refusal is :listed_twice(name) and is_listed_twice(name, people)
+  }
 
   var seen = Set<Text>()
-  for person in people {
+  for at, person in people {
+    invariant every key: Text {
+      seen.has(key) == any earlier in 0..at { unicode.name_key(people[earlier].name) == key }
+    }
+
     if not seen.add(unicode.name_key(person.name)) { fail Refusal.listed_twice(person.name) }
   }
 }
@@ -104,6 +120,17 @@ pub fn plan(legs: [Leg], timings: [Timing], people: [Person], rules: [CrewRule])
 
   claim if succeeds {
     every leg in legs { not is_needed(result.size, leg, rules) }
+  }
+
+  claim if fails refusal {
+    match refusal {
+      :listed_twice(name) => is_listed_twice(name, people)
+      :too_few_crew(leg, count, listed) => leg < legs.size
+        and is_required(count, legs[leg].miles, rules)
+        and listed == people.size
+        and listed < count
+      else => false
+    }
   }
 
   check_distinct(people)

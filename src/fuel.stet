@@ -31,6 +31,7 @@ pub spec fn litres_needed(leg: Leg, yacht: Yacht, reserve_percent: Count) -> Int
 }
 
 pub fn need(leg: Leg, yacht: Yacht, reserve_percent: Count) -> Need {
+  claim succeeds or fails :too_large
   claim if succeeds { result.burn == litres_burned(leg, yacht) }
   claim if succeeds {
     result.with_reserve == litres_needed(leg, yacht, reserve_percent)
@@ -74,6 +75,14 @@ pub spec fn left_after(stops: [Fuelling], yacht: Yacht) -> Int {
 // Buys at the start of each leg only what that leg lacks.
 pub fn plan(needs: [Need], yacht: Yacht) -> List<Fuelling> {
   claim fails == needs.any(each => each.with_reserve > capacity(yacht))
+  claim if fails refusal {
+    refusal is :too_much_fuel(leg, needed, room)
+      and leg < needs.size
+      and needed == needs[leg].with_reserve
+      and room == capacity(yacht)
+      and needed > room
+  }
+
   claim if succeeds {
     result.size == needs.size and every i, stop in result {
       stop.need == needs[i]

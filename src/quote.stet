@@ -3,6 +3,7 @@ import ./amounts { Count, Positive, Price, cost_of, total_of }
 import ./crew { Stint }
 import ./delivery { Delivery, Name }
 import ./fuel { Fuelling }
+import ./reasons
 import ./refusal { Refusal }
 import ./rules
 import ./schedule { Timing }
@@ -71,6 +72,15 @@ fn engage(delivery: Delivery, place: Size, stint: Stint) -> CrewMember {
 fn engage_crew(delivery: Delivery, stints: [Stint]) -> List<CrewMember> {
   require stints.size <= delivery.crew.size
   proved require every stint in stints { stint.last_leg < delivery.legs.size }
+  claim if fails refusal {
+    refusal is :too_large
+      or (refusal is :no_fare_home(name, from) and any place, stint in stints {
+        name == delivery.crew[place].name
+          and from == delivery.legs[stint.last_leg].to
+          and not delivery.crew[place].fares_home.has(from)
+      })
+  }
+
   claim if succeeds { result.map(member => member.stint) == stints }
   claim if succeeds {
     every i in 0..delivery.legs.size {
@@ -103,6 +113,7 @@ fn plan_legs(
   members: [CrewMember],
 ) -> List<LegPlan> {
   require timings.size == delivery.legs.size and stops.size == delivery.legs.size
+  claim succeeds or fails :too_large
   claim if succeeds {
     result.size == delivery.legs.size and every i, leg in result {
       leg.from == delivery.port_before(i)
@@ -140,6 +151,7 @@ fn add_up_expenses(
   members: [CrewMember],
   can_count: Count,
 ) -> Expenses {
+  claim succeeds or fails :too_large
   claim if succeeds {
     result.fuel == legs.sum(leg => leg.fuel_cost)
       and result.cans == delivery.rates.fuel_can * can_count
@@ -160,6 +172,9 @@ fn add_up_expenses(
 }
 
 pub fn price(delivery: Delivery) -> Quote fails Refusal {
+  claim if fails refusal { reasons.is_true(refusal, delivery) }
+  claim if succeeds { reasons.is_workable(delivery) }
+  claim if reasons.is_workable(delivery) { succeeds or fails :too_large }
   claim if succeeds { rules.repeats_what_was_entered(delivery, result) }
   claim if succeeds { rules.shows_where_people_join_and_leave(result) }
   claim if succeeds { rules.shows_the_crew_required(delivery, result) }

@@ -66,6 +66,7 @@ pub spec fn is_in_order(timings: [Timing]) -> Bool {
 }
 
 pub fn plan(legs: [Leg], practice: Practice) -> List<Timing> {
+  claim succeeds or fails :too_large
   claim if succeeds {
     result.size == legs.size and is_unbroken(result) and is_in_order(result)
   }

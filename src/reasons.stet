@@ -1,0 +1,50 @@
+// When a delivery may be refused, stated from what was entered. `quote.price` claims these.
+import ./crew
+import ./delivery { Delivery }
+import ./fuel
+import ./refusal { Refusal }
+
+// This is the last leg that needs whoever has this place on the crew list.
+pub spec fn leaves_after(delivery: Delivery, place: Int, last_leg: Int) -> Bool {
+  crew_rules = delivery.practice.crew_rules
+  0 <= last_leg < delivery.legs.size
+    and crew.is_needed(place, delivery.legs[last_leg], crew_rules)
+    and every later in last_leg + 1..delivery.legs.size {
+      not crew.is_needed(place, delivery.legs[later], crew_rules)
+    }
+}
+
+// What the refusal says is so, down to its names and figures.
+pub spec fn is_true(refusal: Refusal, delivery: Delivery) -> Bool {
+  Delivery { yacht, legs, practice, .. } = delivery
+  people = delivery.crew
+  match refusal {
+    :too_few_crew(leg, required, listed) => leg < legs.size
+      and crew.is_required(required, legs[leg].miles, practice.crew_rules)
+      and listed == people.size
+      and listed < required
+    :listed_twice(name) => crew.is_listed_twice(name, people)
+    :no_fare_home(name, from) => any place, person in people {
+      person.name == name
+        and not person.fares_home.has(from)
+        and any i, leg in legs { leg.to == from and leaves_after(delivery, place, i) }
+    }
+    :too_much_fuel(leg, needed, capacity) => leg < legs.size
+      and needed == fuel.litres_needed(legs[leg], yacht, practice.reserve_percent)
+      and capacity == fuel.capacity(yacht)
+      and needed > capacity
+    :too_large => true
+  }
+}
+
+// Every leg can be crewed and fuelled, and everyone who's needed can get home.
+pub spec fn is_workable(delivery: Delivery) -> Bool {
+  Delivery { yacht, legs, practice, .. } = delivery
+  crew.are_distinct(delivery.crew) and every i, leg in legs {
+    not crew.is_needed(delivery.crew.size, leg, practice.crew_rules)
+      and fuel.litres_needed(leg, yacht, practice.reserve_percent) <= fuel.capacity(yacht)
+      and every place, person in delivery.crew {
+        if leaves_after(delivery, place, i) { person.fares_home.has(leg.to) }
+      }
+  }
+}
