@@ -36,6 +36,7 @@ pub fn cost_of(count: Count, each: Price) -> Price {
 
 pub fn total_of(prices: [Price]) -> Price {
   claim succeeds or fails :too_large
+  claim fails == (prices.sum(price => price).units > Int.max_value())
   claim if succeeds { result == prices.sum(price => price) }
 
   var total: Price = 0

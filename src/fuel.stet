@@ -1,6 +1,7 @@
 // Follows the fuel from port to port. All volumes are in whole litres.
 import ./amounts { Count, add, multiply, percent_of }
 import ./delivery { Leg, Yacht }
+import ./ordinary
 import ./refusal { Refusal }
 import ./schedule
 
@@ -35,6 +36,10 @@ pub fn need(leg: Leg, yacht: Yacht, reserve_percent: Count) -> Need {
   claim if succeeds { result.burn == litres_burned(leg, yacht) }
   claim if succeeds {
     result.with_reserve == litres_needed(leg, yacht, reserve_percent)
+  }
+
+  claim if ordinary.is_leg(leg) and yacht.litres_per_hour <= 100 and reserve_percent <= 300 {
+    succeeds and result.with_reserve <= ordinary.leg_litres
   }
 
   // This is miles / speed * share * rate, where the units' powers of ten cancel out. It doesn't use
@@ -88,6 +93,12 @@ pub fn plan(needs: [Need], yacht: Yacht) -> List<Fuelling> {
       stop.need == needs[i]
         and is_sound(stop, yacht)
         and stop.carried_over == left_after(result[..i], yacht)
+    }
+  }
+
+  claim if succeeds and every each in needs { each.with_reserve <= ordinary.leg_litres } {
+    every stop in result {
+      stop.bought <= ordinary.leg_litres and stop.cans <= ordinary.leg_litres
     }
   }
 

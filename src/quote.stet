@@ -3,6 +3,7 @@ import ./amounts { Count, Positive, Price, cost_of, total_of }
 import ./crew { Stint }
 import ./delivery { Delivery, Name }
 import ./fuel { Fuelling }
+import ./ordinary
 import ./reasons
 import ./refusal { Refusal }
 import ./rules
@@ -51,6 +52,13 @@ pub data Expenses {
   total: Price,
 }
 
+// The fee, provisions and fares are each small enough to add to the rest.
+spec fn costs_are_small(members: [CrewMember]) -> Bool {
+  members.sum(member => member.pay).units <= ordinary.subtotal
+    and members.sum(member => member.provisions).units <= ordinary.subtotal
+    and members.sum(member => member.fare_home).units <= ordinary.subtotal
+}
+
 fn engage(delivery: Delivery, place: Size, stint: Stint) -> CrewMember {
   require place < delivery.crew.size and stint.last_leg < delivery.legs.size
 
@@ -81,6 +89,12 @@ fn engage_crew(delivery: Delivery, stints: [Stint]) -> List<CrewMember> {
       })
   }
 
+  spec is_ordinary = ordinary.is_delivery(delivery)
+    and every stint in stints { stint.last_day <= ordinary.days }
+  claim if is_ordinary {
+    if succeeds { costs_are_small(result) } else { fails :no_fare_home(_, _) }
+  }
+
   claim if succeeds { result.map(member => member.stint) == stints }
   claim if succeeds {
     every i in 0..delivery.legs.size {
@@ -102,7 +116,22 @@ fn engage_crew(delivery: Delivery, stints: [Stint]) -> List<CrewMember> {
   }
 
   var members = List<CrewMember>()
-  for place, stint in stints { members.push(engage(delivery, place, stint)) }
+  for place, stint in stints {
+    invariant if is_ordinary {
+      members.sum(member => member.pay).units <= place * (ordinary.subtotal / 100)
+    }
+
+    invariant if is_ordinary {
+      members.sum(member => member.provisions).units <= place * (ordinary.subtotal / 100)
+    }
+
+    invariant if is_ordinary {
+      members.sum(member => member.fare_home).units <= place * (ordinary.subtotal / 100)
+    }
+
+    members.push(engage(delivery, place, stint))
+  }
+
   members
 }
 
@@ -114,6 +143,12 @@ fn plan_legs(
 ) -> List<LegPlan> {
   require timings.size == delivery.legs.size and stops.size == delivery.legs.size
   claim succeeds or fails :too_large
+  spec is_ordinary = ordinary.is_delivery(delivery)
+    and every stop in stops { stop.bought <= ordinary.leg_litres }
+  claim if is_ordinary {
+    succeeds and result.sum(leg => leg.fuel_cost).units <= ordinary.subtotal
+  }
+
   claim if succeeds {
     result.size == delivery.legs.size and every i, leg in result {
       leg.from == delivery.port_before(i)
@@ -130,6 +165,10 @@ fn plan_legs(
 
   var legs = List<LegPlan>()
   for i, leg in delivery.legs {
+    invariant if is_ordinary {
+      legs.sum(each => each.fuel_cost).units <= i * (ordinary.subtotal / 1000)
+    }
+
     legs.push(LegPlan {
       from: delivery.port_before(i),
       to: leg.to,
@@ -152,6 +191,11 @@ fn add_up_expenses(
   can_count: Count,
 ) -> Expenses {
   claim succeeds or fails :too_large
+  spec is_ordinary = ordinary.is_delivery(delivery)
+    and legs.sum(leg => leg.fuel_cost).units <= ordinary.subtotal
+    and costs_are_small(members)
+    and can_count <= ordinary.leg_litres
+  claim if is_ordinary { succeeds and result.total.units <= 5 * ordinary.subtotal }
   claim if succeeds {
     result.fuel == legs.sum(leg => leg.fuel_cost)
       and result.cans == delivery.rates.fuel_can * can_count
@@ -160,6 +204,12 @@ fn add_up_expenses(
       and result.travel_home == members.sum(member => member.fare_home)
       and result.total
         == result.fuel + result.cans + result.provisions + result.port_fees + result.travel_home
+  }
+
+  prove if is_ordinary {
+    delivery.legs.sum(leg => leg.port_fee).units <= 1000 * 100_000_000
+  } by {
+    sum_bounds(delivery.legs, leg => leg.port_fee.units, 0, 100_000_000)
   }
 
   fuel_cost = total_of(legs.map(leg => leg.fuel_cost))
@@ -175,6 +225,7 @@ pub fn price(delivery: Delivery) -> Quote fails Refusal {
   claim if fails refusal { reasons.is_true(refusal, delivery) }
   claim if succeeds { reasons.is_workable(delivery) }
   claim if reasons.is_workable(delivery) { succeeds or fails :too_large }
+  claim if reasons.is_workable(delivery) and ordinary.is_delivery(delivery) { succeeds }
   claim if succeeds { rules.repeats_what_was_entered(delivery, result) }
   claim if succeeds { rules.shows_where_people_join_and_leave(result) }
   claim if succeeds { rules.shows_the_crew_required(delivery, result) }

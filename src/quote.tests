@@ -1,5 +1,5 @@
 import ./amounts { Money }
-import ./delivery { Leg, Person, Rates, Yacht }
+import ./delivery { CrewRule, Leg, Person, Practice, Rates, Yacht }
 
 fn person(name: Name, day_rate: Price, fares: List<(Text, Price)>) -> Person {
   Person { name, day_rate, fares_home: Map.of_pairs(fares) }
@@ -86,4 +86,43 @@ test "a price that doesn't fit is refused" {
   var trip = to_knysna()
   trip.port_fee = Money.units(Int.max_value())
   expect price(trip) fails :too_large
+}
+
+// Each leg takes 10,000 + 30,000 + 90,000 hours, and burns 3,000,000 litres.
+test "the dearest ordinary delivery is priced" {
+  leg = Leg {
+    to: "Knysna",
+    miles: 30_000,
+    sail_knots: 1,
+    motor_knots: 1,
+    motoring_percent: 100,
+    port_hours: 10_000,
+    port_fee: 1_000_000,
+  }
+
+  quote = price(Delivery {
+    yacht: Yacht {
+      name: "Petrel",
+      tank_litres: 0,
+      litres_per_hour: 100,
+      max_cans: 12_000_000,
+      can_litres: 1,
+    },
+    from: "Cape Town",
+    port_fee: 1_000_000,
+    legs: List.filled(1000, leg),
+    crew: List.filled_by(100, place => person("Hand {place}", 1_000_000, [("Knysna", 1_000_000)])),
+    rates: Rates { fuel_per_litre: 1_000_000, fuel_can: 1_000_000, provisions_per_day: 1_000_000 },
+    practice: Practice {
+      start_hour: 23,
+      weather_percent: 300,
+      reserve_percent: 300,
+      crew_rules: [CrewRule { from_miles: 0, crew: 100 }],
+    },
+  })
+
+  days = 100 * 5_416_668
+  litres = 1000 * 3_000_000 + 9_000_000
+  expect quote.fixed_fee == Money(1_000_000 * days)
+  expect quote.expenses.total == Money(1_000_000 * (litres + 12_000_000 + days + 1001 + 100))
 }

@@ -2,6 +2,7 @@
 import ./crew
 import ./delivery { Delivery }
 import ./fuel
+import ./ordinary
 import ./refusal { Refusal }
 
 // This is the last leg that needs whoever has this place on the crew list.
@@ -33,7 +34,7 @@ pub spec fn is_true(refusal: Refusal, delivery: Delivery) -> Bool {
       and needed == fuel.litres_needed(legs[leg], yacht, practice.reserve_percent)
       and capacity == fuel.capacity(yacht)
       and needed > capacity
-    :too_large => true
+    :too_large => not ordinary.is_delivery(delivery)
   }
 }
 

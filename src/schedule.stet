@@ -2,6 +2,7 @@
 // Keeping hours, and not whole days, is what lets two legs share a day.
 import ./amounts { Count, Positive, add, multiply, percent_of }
 import ./delivery { Leg, Practice }
+import ./ordinary
 
 // A leg takes up the hours in `start..end`.
 pub data Timing {
@@ -46,6 +47,11 @@ pub fn average_speed(leg: Leg) -> Positive {
 
 fn time_leg(leg: Leg, start: Count, practice: Practice) -> Timing {
   claim if succeeds { result.start == start and is_time_for(result, leg, practice) }
+  claim if ordinary.is_leg(leg)
+      and practice.weather_percent <= 300
+      and start <= ordinary.days * 24 {
+    succeeds and result.end <= start + ordinary.leg_hours
+  }
 
   sea_hours = multiply(leg.miles, 10_000).ceil_div(average_speed(leg))
   weather_hours = percent_of(sea_hours, leg.weather_percent else practice.weather_percent)
@@ -76,8 +82,16 @@ pub fn plan(legs: [Leg], practice: Practice) -> List<Timing> {
     every i, leg in legs { is_time_for(result[i], leg, practice) }
   }
 
+  claim if ordinary.is_passage(legs, practice) {
+    succeeds and every timing in result { timing.end <= ordinary.days * 24 }
+  }
+
   var timings = List<Timing>()
-  for leg in legs {
+  for at, leg in legs {
+    invariant if ordinary.is_passage(legs, practice) {
+      every timing in timings { timing.end <= 24 + at * ordinary.leg_hours }
+    }
+
     start = timings.last()?.end else practice.start_hour
     timings.push(time_leg(leg, start, practice))
   }

@@ -1,0 +1,42 @@
+// Figures that are roomy enough for any real delivery, and are proved never to be refused as too
+// large. They aren't limits: a delivery beyond them is still priced if its arithmetic fits.
+import ./amounts { Price }
+import ./delivery { Delivery, Leg, Practice }
+
+pub spec fn is_price(price: Price) -> Bool { price <= 1_000_000 }
+
+pub spec fn is_leg(leg: Leg) -> Bool {
+  leg.miles <= 30_000
+    and 1 <= leg.sail_knots <= 100
+    and 1 <= leg.motor_knots <= 100
+    and leg.port_hours <= 10_000
+    and (leg.weather_percent else 0) <= 300
+    and is_price(leg.fuel_per_litre else 0)
+    and is_price(leg.port_fee)
+}
+
+pub spec fn is_passage(legs: [Leg], practice: Practice) -> Bool {
+  legs.size <= 1000 and practice.weather_percent <= 300 and every leg in legs { is_leg(leg) }
+}
+
+pub spec fn is_delivery(delivery: Delivery) -> Bool {
+  is_passage(delivery.legs, delivery.practice)
+    and delivery.yacht.litres_per_hour <= 100
+    and delivery.practice.reserve_percent <= 300
+    and is_price(delivery.port_fee)
+    and is_price(delivery.rates.fuel_per_litre)
+    and is_price(delivery.rates.fuel_can)
+    and is_price(delivery.rates.provisions_per_day)
+    and delivery.crew.size <= 100
+    and every person in delivery.crew {
+      is_price(person.day_rate) and every _, fare in person.fares_home { is_price(fare) }
+    }
+}
+
+// These follow from the figures above, and are what the proof passes from one step to the next.
+pub const leg_hours = 130_000      // 30,000 at sea, three times that for weather and 10,000 in port
+pub const leg_litres = 12_000_000  // 100 for each hour at sea, and three times that in reserve
+pub const days = 6_000_000         // for 1,000 such legs
+
+// The fee and each of the five expenses come to at most this many cents, so their total fits.
+pub const subtotal = Int.max_value() / 6
