@@ -45,7 +45,17 @@ pub type Need = fuel.Need
 pub type Refusal = refusal.Refusal
 
 // Plans the passage and prices it, or says why it can't be done.
-pub fn price(trip: Delivery) -> Quote fails Refusal { quote.price(trip) }
+pub fn price(trip: Delivery) -> Quote fails Refusal {
+  // These pass on to callers all that's proved of quotes and refusals.
+  claim if succeeds { result == quote.price(trip) }
+  claim if fails reason { quote.price(trip) fails same and same == reason }
+
+  quote.price(trip)
+}
 
 // Lays a quote out as plain text for the yacht's owner.
-pub fn to_text(priced: Quote) -> Text { report.text(priced) }
+pub fn to_text(priced: Quote) -> Text {
+  claim result == report.text(priced)
+
+  report.text(priced)
+}
