@@ -12,5 +12,6 @@ test "the example in README.md" {
   })
 
   expect priced.fixed_fee == 2900 and priced.expenses.total == 1167.30
+  expect to_text(priced).contains("Thandi, 1 day at 2,000.00")
   expect to_text(priced).ends_with(" 4,067.30\n")
 }

@@ -11,6 +11,9 @@ const swakopmund: [u8] = embed "../examples/swakopmund.json"
 // These figures were worked by hand too. The legs end at hours 43, 154, 195, 240 and 252.
 const swakopmund_quote: [u8] = embed "../examples/swakopmund.txt"
 
+const grenada: [u8] = embed "../examples/grenada.json"
+const grenada_quote: [u8] = embed "../examples/grenada.txt"
+
 fn with_tool(scene: fn()) {
   scenarios.run(main, autostart: false, files: [("knysna.json", knysna.utf8_lossy())], scene)
 }
@@ -40,6 +43,12 @@ test "a quote shows a late joiner, who's aboard each leg, and its currency" with
   })
 }
 
+test "an ocean crossing is quoted by her own practice" with scenarios {
+  with_tool(() => {
+    expect run_command("", input: grenada) == CommandResult { stdout: grenada_quote.utf8_lossy() }
+  })
+}
+
 test "a refusal says why, prints no quote and exits with 1" with scenarios {
   with_tool(() => {
     expect run_changed(`"max_cans": 2`, `"max_cans": 0`) == stopped(
@@ -54,6 +63,44 @@ test "a refusal says why, prints no quote and exits with 1" with scenarios {
       == stopped(1, "refused: Aisha leaves at Mossel Bay, but has no fare home from there")
     expect run_changed("240", "{Int.max_value()}")
       == stopped(1, "refused: the figures are too large to work with")
+  })
+}
+
+test "a refusal names the leg that's at fault" with scenarios {
+  with_tool(() => {
+    expect run_changed(`"miles": 48`, `"miles": 1048`)
+      == stopped(1, "refused: leg 2 needs a crew of 4, but the crew list has 3")
+    expect run_changed(`"miles": 48`, `"miles": 168`) == stopped(
+      1,
+      "refused: leg 2 needs 84 L of fuel with its reserve, "
+        + "but the tanks and permitted cans hold 80 L",
+    )
+  })
+}
+
+test "no cans are permitted unless she says so" with scenarios {
+  with_tool(() => {
+    expect run_changed(`, "max_cans": 2`, "") == run_changed(`"max_cans": 2`, `"max_cans": 0`)
+  })
+}
+
+// A default for any of these would quietly leave a cost out, or let a leg sail short of fuel.
+test "a figure that the quote depends on can't be left out" with scenarios {
+  with_tool(() => {
+    (text, field) = each(
+      (`"tank_litres": 40, `, "yacht.tank_litres"),
+      (`"litres_per_hour": 2.5,`, "yacht.litres_per_hour"),
+      (`"miles": 48, `, "legs[1].miles"),
+      (`"sail_knots": 5, `, "legs[0].sail_knots"),
+      (`"motor_knots": 7,`, "legs[0].motor_knots"),
+      (`"motoring_percent": 50, `, "legs[0].motoring_percent"),
+      (`"day_rate": 800, `, "crew[2].day_rate"),
+      (`"fuel_per_litre": 21.95, `, "rates.fuel_per_litre"),
+      (`"fuel_can": 300, `, "rates.fuel_can"),
+      (`, "provisions_per_day": 180`, "rates.provisions_per_day"),
+    )
+
+    expect run_changed(text, "") == stopped(2, "\"{field}\": is needed")
   })
 }
 
@@ -72,6 +119,8 @@ test "bad input is pointed out, and exits with 2" with scenarios {
     expect run_changed("21.95", "21.955")
       == stopped(2, `"rates.fuel_per_litre": must have at most 2 digits after the point`)
     expect run_changed("Aisha", " ") == stopped(2, `"crew[2].name": can't be blank`)
+    expect run_changed(`"rates"`, `"practice": {"start_hour": 24}, "rates"`)
+      == stopped(2, `"practice.start_hour": must be 0 to 23`)
   })
 }
 
