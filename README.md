@@ -11,8 +11,9 @@ cost (fuel, cans, provisions, port fees and trips home).
     tmp/main examples/knysna.json
 
 That prints [examples/knysna.txt](examples/knysna.txt). For an ocean crossing, try
-examples/grenada.json. With no file, it reads standard input. It exits with 1 if the delivery is
-refused, 2 if the input is wrong or can't be read, and 3 if the quote can't be written.
+examples/grenada.json, and for a hand who joins on the way, examples/swakopmund.json. With no file, it
+reads standard input. It exits with 1 if the delivery is refused, 2 if the input is wrong or can't be
+read, and 3 if the quote can't be written.
 
 | Field | What it holds. Those in brackets can be left out |
 |-|-|
@@ -55,21 +56,50 @@ lays a quote out as the command does.
 
 These hold for every quote that `price` returns ([src/rules.stet](src/rules.stet)):
 
-- Every leg has at least the crew that the rules require for its length.
-- Nobody is listed twice, and each person is paid one day's rate for each date from their first hour
+- Its yacht, currency, ports, miles and day rates are the ones that were entered.
+- Each leg's hours at sea, hours for weather, litres burned and litres in reserve follow from what was
+  entered, rounded up. The legs run on from the start hour without a gap.
+- Every leg has at least the crew that the rules require for its length, and gives both numbers
+  correctly.
+- Each person joins for the first leg that needs them and leaves after the last, at the ports and on
+  the days given. Nobody sails whom no leg needs.
+- No name is listed twice, and each person is paid one day's rate for each date from their first hour
   aboard to their last. That covers every hour of every leg that they sail.
-- Every leg starts with the fuel that it needs, within the tanks and permitted cans, so one that needs
-  more is refused.
+- Every leg starts with enough fuel for its motoring and its reserve, within the tanks and permitted
+  cans. No spare can is bought.
 - Each leg starts with what the one before it left, and only the shortfall is bought.
 - Each person who sails has one fare home, which is theirs from the port where they leave.
 - The fixed fee is the crew's pay, each expense is its quantity at the price entered, and the total is
   the fee plus the expenses.
 
-It's also proved that no input makes the command panic.
+These hold of refusals ([src/reasons.stet](src/reasons.stet)):
+
+- A delivery is refused if a leg needs more crew than are listed or more fuel than can be held, if a
+  name is listed twice, or if a fare that's needed is missing.
+- The reason that's given is true, down to its leg, names and figures.
+- Any other delivery is priced, unless it's refused as too large. That never happens within the sizes
+  below ([src/ordinary.stet](src/ordinary.stet)). They aren't limits, but the proof stops there.
+
+| Figure | Proved for |
+|-|-|
+| Legs, and people on the crew list | Up to 1,000 and 100 |
+| A leg | Up to 30,000 miles at 1 to 100 knots, with up to 10,000 hours in port |
+| Allowances for weather and reserve fuel | Up to 300% |
+| Fuel under engine | Up to 100 litres an hour |
+| Each price, rate, fee and fare | Up to 1,000,000 |
+
+No input makes the command panic. Once its command line is accepted, it exits with 1, 2 or 3 just as
+described above, and otherwise with 0, having printed the quote for the delivery that it read.
 
 ## What's only tested
 
-Working out a leg's hours and litres, that nobody is aboard longer than needed, that no spare can is
-bought, and that a workable delivery isn't refused are compared with a slow model on generated
-passages. Reading the JSON and laying out the text are tested by examples, and the built command on
-100,000 legs.
+- Reading the JSON, the defaults, laying out a quote and wording a refusal are tested by examples. The
+  proofs start at the `Delivery` and stop at the `Quote` or `Refusal`, so they don't show that a figure
+  is printed in the right column. The three quotes in examples/ are compared in full.
+- Whether two names are the same is left to `unicode.name_key`, and tested by examples. One person
+  who's entered under two spellings is taken for two.
+- Beyond the sizes above, examples test that a delivery is priced if its arithmetic fits in 64 bits and
+  refused if it doesn't. The built command is run on 100,000 legs.
+
+Quotes and refusals are also compared with a slow model on generated passages, as a second opinion on
+the proved rules.
