@@ -1,5 +1,5 @@
-// Figures that are roomy enough for any real delivery, and are proved never to be refused as too
-// large. They aren't limits: a delivery beyond them is still priced if its arithmetic fits.
+// Figures that are roomy enough for a real delivery in rand, and are proved never to be refused as
+// too large. They aren't limits: a delivery beyond them is still priced if its arithmetic fits.
 import ./amounts { Price }
 import ./delivery { Delivery, Leg, Practice }
 
