@@ -66,6 +66,14 @@ test "a refusal says why, prints no quote and exits with 1" with scenarios {
   })
 }
 
+// A name that's pasted from a message often brings a direction mark with it.
+test "an invisible mark doesn't turn the skipper into her own hand" with scenarios {
+  with_tool(() => {
+    expect run_changed("Pieter", `Thandi\u200e`)
+      == stopped(1, `refused: Thandi\xe2\x80\x8e is on the crew list twice`)
+  })
+}
+
 test "a refusal names the leg that's at fault" with scenarios {
   with_tool(() => {
     expect run_changed(`"miles": 48`, `"miles": 1048`)
