@@ -1,0 +1,108 @@
+// The proofs take on trust which names are the same, so these tests try that through `price`.
+import unicode
+import ./delivery { Delivery, Leg, Name, Person, Rates, Yacht }
+import ./quote
+
+// No two of these read alike, though some are close.
+const people: List<Text> = [
+  "Thandi",
+  "Thandi Nkosi",
+  "Zoë van der Merwe",
+  "Zoe van der Merwe",
+  "Jo Anne",
+  "Joanne",
+  "נועה לוי",
+  "李 明",
+]
+
+const spaces = chars_with("White_Space")
+const invisibles = chars_with("Default_Ignorable_Code_Point")
+
+fn chars_with(property: Str) -> List<Char> {
+  ranges = unicode.property_ranges(property) else panic("Unicode has this property")
+  var chars = List<Char>()
+  for at in 0..ranges.size by 2 {
+    for code in ranges[at]..=ranges[at + 1] { chars.push(Char(u32(code))) }
+  }
+
+  chars
+}
+
+fn pick<T: Copy>(items: [T], which: Size) -> T { items[which % items.size] }
+
+// A change to how a name is typed that leaves it reading as the same name.
+type Retyping =
+  | hide(which: Size, at: Size)
+  | respace(which: Size)
+  | double_spaces
+  | pad(which: Size)
+  | capitalize
+  | split_accents
+
+fn retyped(name: Str, retypings: [Retyping]) -> Text {
+  var typed: Text = name
+  for retyping in retypings {
+    typed = match retyping {
+      :hide(which, at) => {
+        var chars = typed.char_list()
+        chars.insert(at % (chars.size + 1), pick(invisibles, which))
+        chars.map(char => "{char}").join("")
+      }
+      :respace(which) => typed.replace(" ", "{pick(spaces, which)}")
+      :double_spaces => typed.replace(" ", " \u{a0}")
+      :pad(which) => "{pick(spaces, which)}{typed}{pick(spaces, which)}"
+      :capitalize => unicode.upper(typed)
+      :split_accents => unicode.nfd(typed)
+    }
+  }
+
+  typed
+}
+
+// Returns who's paid for a leg that needs a crew of two.
+fn paid(skipper: Name, hand: Name) -> List<Name> {
+  priced = quote.price(Delivery {
+    yacht: Yacht { name: "Petrel", tank_litres: 0, litres_per_hour: 0 },
+    from: "Cape Town",
+    legs: [Leg { to: "Saldanha", miles: 62, sail_knots: 6, motor_knots: 6, motoring_percent: 0 }],
+    crew: [skipper, hand].map(name => {
+      Person { name, day_rate: 900, fares_home: Map.of_pairs([("Saldanha", 250)]) }
+    }),
+    rates: Rates { fuel_per_litre: 21.95, fuel_can: 300, provisions_per_day: 180 },
+  })
+
+  priced.crew.map(member => member.name)
+}
+
+test "one person is never paid as two, however they're typed" (
+  who: Size,
+  first: List<Retyping>,
+  second: List<Retyping>,
+) {
+  again = retyped(pick(people, who), second)
+  expect paid(retyped(pick(people, who), first), again) fails :listed_twice(name) and name == again
+}
+
+test "two people are both paid, under their names as typed" (
+  who: Size,
+  first: List<Retyping>,
+  second: List<Retyping>,
+) {
+  skipper = retyped(pick(people, who), first)
+  for other in people.filter(name => name != pick(people, who)) {
+    hand = retyped(other, second)
+    expect paid(skipper, hand) == [skipper, hand]
+  }
+}
+
+test "no invisible character or kind of space makes a second person" {
+  for char in invisibles {
+    for again in ["{char} Zoë Smit", "Zoe{char}\u{308} Smit", "Zoë {char} Smit", "Zoë Smit{char}"] {
+      expect paid("Zoë Smit", again) fails :listed_twice(_)
+    }
+  }
+
+  for char in spaces {
+    expect paid("Zoë Smit", "Zoë{char}Smit") fails :listed_twice(_)
+  }
+}
