@@ -28,8 +28,9 @@
   travelling home aren't paid.
 - People are taken from the top of the crew list. Each joins for the first leg that needs them, with
   its time in port, and leaves after the last. They stay aboard, paid, for shorter legs in between.
-- Two names on the crew list that differ only in case, in spaces at either end or in how an accent
-  was typed are one person, and the list is refused.
+- Two names on the crew list that differ only in case, in the kind or number of spaces around their
+  words, in invisible characters or in how an accent was typed are one person, and the list is
+  refused.
 - A port in `fares_home` has to be spelled exactly as in the leg. A missing fare is refused, so
   someone who lives where they leave needs a fare of 0.
 - Fuel is taken to be on sale at every port. Each leg buys just what it lacks, even if fuel costs

@@ -96,8 +96,9 @@ described above, and otherwise with 0, having printed the quote for the delivery
 - Reading the JSON, the defaults, laying out a quote and wording a refusal are tested by examples. The
   proofs start at the `Delivery` and stop at the `Quote` or `Refusal`, so they don't show that a figure
   is printed in the right column. The three quotes in examples/ are compared in full.
-- Whether two names are the same is left to `unicode.name_key`, and tested by examples. One person
-  who's entered under two spellings is taken for two.
+- Telling whether two names are the same is tested on names retyped with other capitals, spaces,
+  accent codes and invisible characters. One person who's entered under two spellings is taken for
+  two.
 - Beyond the sizes above, examples test that a delivery is priced if its arithmetic fits in 64 bits and
   refused if it doesn't. The built command is run on 100,000 legs.
 

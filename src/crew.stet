@@ -1,7 +1,7 @@
 // Decides who sails which legs, and so which days each of them is paid for.
-import unicode
 import ./amounts { Positive }
 import ./delivery { CrewRule, Leg, Person }
+import ./names
 import ./refusal { Refusal }
 import ./schedule { Timing }
 
@@ -47,11 +47,11 @@ pub spec fn is_stint_of(stint: Stint, place: Int, legs: [Leg], rules: [CrewRule]
     }
 }
 
-// Names that differ only in case, or in spaces at either end, are taken for the same person.
+// Names with the same key are taken for the same person.
 pub spec fn are_distinct(people: [Person]) -> Bool {
   every later in 0..people.size {
     every earlier in 0..later {
-      unicode.name_key(people[earlier].name) != unicode.name_key(people[later].name)
+      names.key(people[earlier].name) != names.key(people[later].name)
     }
   }
 }
@@ -60,7 +60,7 @@ pub spec fn are_distinct(people: [Person]) -> Bool {
 pub spec fn is_listed_twice(name: Str, people: [Person]) -> Bool {
   any later in 0..people.size {
     people[later].name == name and any earlier in 0..later {
-      unicode.name_key(people[earlier].name) == unicode.name_key(people[later].name)
+      names.key(people[earlier].name) == names.key(people[later].name)
     }
   }
 }
@@ -74,10 +74,10 @@ fn check_distinct(people: [Person]) {
   var seen = Set<Text>()
   for at, person in people {
     invariant every key: Text {
-      seen.has(key) == any earlier in 0..at { unicode.name_key(people[earlier].name) == key }
+      seen.has(key) == any earlier in 0..at { names.key(people[earlier].name) == key }
     }
 
-    if not seen.add(unicode.name_key(person.name)) { fail Refusal.listed_twice(person.name) }
+    if not seen.add(names.key(person.name)) { fail Refusal.listed_twice(person.name) }
   }
 }
 
