@@ -132,6 +132,12 @@ test "bad input is pointed out, and exits with 2" with scenarios {
   })
 }
 
+test "a hand whose name is only an invisible mark isn't paid" with scenarios {
+  with_tool(() => {
+    expect run_changed("Pieter", `\u200e`) == stopped(2, `"crew[1].name": can't be blank`)
+  })
+}
+
 test "a wrong command line is pointed out, and exits with 2" with scenarios {
   with_tool(() => {
     expect run_command("--cheap knysna.json") == stopped(2, "unknown option --cheap (see --help)")
