@@ -1,4 +1,4 @@
-// The proofs take on trust which names are the same, so these tests try that through `price`.
+// The proofs take on trust which names are blank and which are the same, so both are tested here.
 import unicode
 import ./delivery { Delivery, Leg, Name, Person, Rates, Yacht }
 import ./quote
@@ -105,4 +105,14 @@ test "no invisible character or kind of space makes a second person" {
   for char in spaces {
     expect paid("Zoë Smit", "Zoë{char}Smit") fails :listed_twice(_)
   }
+}
+
+// People, ports, yachts and currencies all have a Name.
+test "a name needs something that can be seen" (who: Size, retypings: List<Retyping>) {
+  expect Name.of(retyped("", retypings)) is none
+  expect Name.of(retyped(pick(people, who), retypings)) is not none
+}
+
+test "no invisible character or kind of space is a name" {
+  for char in invisibles + spaces { expect Name.of("{char}") is none }
 }
