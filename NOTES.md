@@ -31,6 +31,7 @@
 - Two names on the crew list that differ only in case, in the kind or number of spaces around their
   words, in invisible characters or in how an accent was typed are one person, and the list is
   refused.
+- A name, port or currency that has only spaces and invisible characters is blank, and is rejected.
 - A port in `fares_home` has to be spelled exactly as in the leg. A missing fare is refused, so
   someone who lives where they leave needs a fare of 0.
 - Fuel is taken to be on sale at every port. Each leg buys just what it lacks, even if fuel costs

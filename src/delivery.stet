@@ -1,8 +1,9 @@
 // What the skipper enters.
 import json { Json }
 import ./amounts { Count, Positive, Price }
+import ./names
 
-pub type Name = Text where not it.is_blank(), "can't be blank"
+pub type Name = Text where not names.is_blank(it), "can't be blank"
 pub type Hundredths = Decimal(2)
 pub type Knots = Hundredths where it > 0
 pub type FuelRate = Hundredths where it >= 0
