@@ -10,6 +10,17 @@
   So a leg can be refused although its bare burn would fit.
 - **Who pays for the trip out to the yacht?** The spec names only the trip home, so the trip out
   isn't priced, even for a hand who joins at a later port.
+- **Should her own crew rules add to the usual ones?** Taken as no: they replace them all. So with
+  just "3 from 300 miles", a leg of 240 miles is quoted for the skipper alone.
+- **Can a hand go home between two legs that need them?** Taken as no. They stay aboard, paid, even
+  through a month in port when a fare home would cost less.
+- **Does the time allowed for weather burn fuel?** Taken as no, even on a leg that's all motoring.
+  Only the reserve covers it, so raising `weather_percent` buys no more fuel.
+- **Can a speed that isn't used be 0?** Taken as no. A yacht with no engine still needs some
+  `motor_knots`, which changes nothing while `motoring_percent` is 0.
+- **Should names that are nearly alike be refused?** Taken as no, since they may be two people. So
+  O'Neil and O’Neil are both paid. So are the Turkish Işık and IŞIK, and two names that differ by a
+  lookalike letter from another alphabet.
 
 ## Rules that must always hold
 1. Every leg has at least the crew its length requires.
@@ -30,7 +41,7 @@
   its time in port, and leaves after the last. They stay aboard, paid, for shorter legs in between.
 - Two names on the crew list that differ only in case, in the kind or number of spaces around their
   words, in invisible characters or in how an accent was typed are one person, and the list is
-  refused.
+  refused. Case isn't matched the Turkish way, which pairs ı with I and i with İ.
 - A name, port or currency that has only spaces and invisible characters is blank, and is rejected.
 - A port in `fares_home` has to be spelled exactly as in the leg. A missing fare is refused, so
   someone who lives where they leave needs a fare of 0.

@@ -22,7 +22,7 @@ read, and 3 if the quote can't be written.
 | `legs` | For each: `to`, nautical `miles`, `sail_knots`, `motor_knots`, `motoring_percent` of the time under way, [`port_hours` before leaving: 0], [`port_fee` on arrival: 0], and its own [`weather_percent`] or [`fuel_per_litre`] |
 | `crew` | The skipper and then her hands, each with `name`, `day_rate` and [`fares_home`] by port |
 | `rates` | `fuel_per_litre`, `fuel_can`, `provisions_per_day` for one person, [`currency`: "ZAR"] |
-| [`practice`] | [`start_hour`: 8], [`weather_percent`: 20], [`reserve_percent` of fuel: 20], and [`crew_rules`], a list of `{"from_miles": 200, "crew": 3}`. The usual crew is 2, then 3 from 200 miles and 4 from 1,000 |
+| [`practice`] | [`start_hour`: 8], [`weather_percent`: 20], [`reserve_percent` of fuel: 20], and [`crew_rules`], a list of `{"from_miles": 200, "crew": 3}`. The usual crew is 2, then 3 from 200 miles and 4 from 1,000. Her list replaces all of that, and a leg that none of her rules covers is sailed alone |
 
 Prices, knots and `litres_per_hour` can have two decimal places, and other numbers are whole.
 [NOTES.md](NOTES.md) has the finer rules and the open questions.
@@ -76,7 +76,8 @@ These hold of refusals ([src/reasons.stet](src/reasons.stet)):
 
 - A delivery is refused if a leg needs more crew than are listed or more fuel than can be held, if a
   name is listed twice, or if a fare that's needed is missing.
-- The reason that's given is true, down to its leg, names and figures.
+- The reason that's given is true, down to its leg, names and figures. For "too large", it's only
+  proved that the delivery is beyond the sizes below.
 - Any other delivery is priced, unless it's refused as too large. That never happens within the sizes
   below ([src/ordinary.stet](src/ordinary.stet)). They aren't limits, but the proof stops there.
 
@@ -96,9 +97,9 @@ described above, and otherwise with 0, having printed the quote for the delivery
 - Reading the JSON, the defaults, laying out a quote and wording a refusal are tested by examples. The
   proofs start at the `Delivery` and stop at the `Quote` or `Refusal`, so they don't show that a figure
   is printed in the right column. The three quotes in examples/ are compared in full.
-- Telling whether two names are the same is tested on names retyped with other capitals, spaces,
-  accent codes and invisible characters. One person who's entered under two spellings is taken for
-  two.
+- Telling whether a name is blank, or the same as another, is tested on names that are retyped with
+  other capitals, spaces and invisible characters. The proofs about crew and pay rely on it. One
+  person who's entered under two spellings is taken for two, and so is counted and paid twice.
 - Beyond the sizes above, examples test that a delivery is priced if its arithmetic fits in 64 bits and
   refused if it doesn't. The built command is run on 100,000 legs.
 
