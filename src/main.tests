@@ -23,6 +23,12 @@ fn run_changed(before: Str, after: Str) -> CommandResult {
   run_command("", input: knysna.utf8_lossy().replace(before, after))
 }
 
+// Quotes the example by her own crew rules, each of which is its `from_miles` and its crew.
+fn run_with_rules(rules: [(Int, Int)]) -> CommandResult {
+  listed = rules.map(((miles, crew)) => "\{\"from_miles\": {miles}, \"crew\": {crew}}").join(", ")
+  run_changed(`"rates"`, `"practice": {"crew_rules": [` + listed + `]}, "rates"`)
+}
+
 fn stopped(exit_code: u8, message: Str) -> CommandResult {
   CommandResult { exit_code, stderr: "yacht-quote: {message}\n" }
 }
@@ -83,6 +89,15 @@ test "a refusal names the leg that's at fault" with scenarios {
       "refused: leg 2 needs 84 L of fuel with its reserve, "
         + "but the tanks and permitted cans hold 80 L",
     )
+  })
+}
+
+test "the skipper isn't quoted alone for a leg that her rules leave out" with scenarios {
+  with_tool(() => {
+    refused =
+      stopped(1, "refused: no crew rule covers leg 1; add one with from_miles of 240 or less")
+    expect run_with_rules([(2000, 5)]) == refused
+    expect run_with_rules([]) == refused
   })
 }
 
