@@ -230,6 +230,8 @@ pub fn price(delivery: Delivery) -> Quote fails Refusal {
   claim if succeeds { rules.shows_where_people_join_and_leave(result) }
   claim if succeeds { rules.shows_the_crew_required(delivery, result) }
   claim if succeeds { rules.every_leg_is_crewed(delivery, result) }
+  claim if succeeds { rules.no_crew_is_guessed(delivery, result) }
+  claim if succeeds { rules.nobody_is_alone_unasked(delivery, result) }
   claim if succeeds { rules.nobody_is_spare(delivery, result) }
   claim if succeeds { rules.nobody_is_paid_twice(delivery, result) }
   claim if succeeds { rules.no_day_is_unpaid(delivery, result) }

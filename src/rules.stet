@@ -57,6 +57,27 @@ pub spec fn every_leg_is_crewed(delivery: Delivery, quote: Quote) -> Bool {
   }
 }
 
+// Each leg's crew is one that she asked for: some rule gives that number for a leg of its length.
+pub spec fn no_crew_is_guessed(delivery: Delivery, quote: Quote) -> Bool {
+  every leg in quote.legs {
+    any rule in delivery.practice.crew_rules {
+      leg.miles >= rule.from_miles
+        and leg.crew_aboard >= rule.crew
+        and leg.crew_required == rule.crew
+    }
+  }
+}
+
+// This is the harm that the crew rules are there to stop.
+pub spec fn nobody_is_alone_unasked(delivery: Delivery, quote: Quote) -> Bool {
+  every i, leg in delivery.legs {
+    quote.crew.count(member => member.stint.sails(i)) >= 2
+      or any rule in delivery.practice.crew_rules {
+        leg.miles >= rule.from_miles and rule.crew == 1
+      }
+  }
+}
+
 // The owner pays only for people whom a leg needs, from the first such leg to the last.
 pub spec fn nobody_is_spare(delivery: Delivery, quote: Quote) -> Bool {
   every place, member in quote.crew {
