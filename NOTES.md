@@ -10,8 +10,6 @@
   So a leg can be refused although its bare burn would fit.
 - **Who pays for the trip out to the yacht?** The spec names only the trip home, so the trip out
   isn't priced, even for a hand who joins at a later port.
-- **Should her own crew rules add to the usual ones?** Taken as no: they replace them all. So with
-  just "3 from 300 miles", a leg of 240 miles is quoted for the skipper alone.
 - **Can a hand go home between two legs that need them?** Taken as no. They stay aboard, paid, even
   through a month in port when a fare home would cost less.
 - **Does the time allowed for weather burn fuel?** Taken as no, even on a leg that's all motoring.
@@ -23,7 +21,8 @@
   lookalike letter from another alphabet.
 
 ## Rules that must always hold
-1. Every leg has at least the crew its length requires.
+1. Every leg that's quoted has at least the crew that a rule gives for its length, and nobody sails
+   alone unless a rule says so.
 2. Nobody is paid twice for one day, and nobody works a day unpaid.
 3. A leg needing more fuel than the tanks and permitted cans can hold is refused.
 4. Fuel left over is never bought again, and no leg starts short of fuel.
@@ -37,6 +36,7 @@
   leg. Money is never rounded.
 - Time in port and time allowed for weather are paid and provisioned, but burn no fuel. Days spent
   travelling home aren't paid.
+- If several crew rules cover a leg, the one with the largest crew applies.
 - People are taken from the top of the crew list. Each joins for the first leg that needs them, with
   its time in port, and leaves after the last. They stay aboard, paid, for shorter legs in between.
 - Two names on the crew list that differ only in case, in the kind or number of spaces around their

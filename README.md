@@ -22,7 +22,7 @@ read, and 3 if the quote can't be written.
 | `legs` | For each: `to`, nautical `miles`, `sail_knots`, `motor_knots`, `motoring_percent` of the time under way, [`port_hours` before leaving: 0], [`port_fee` on arrival: 0], and its own [`weather_percent`] or [`fuel_per_litre`] |
 | `crew` | The skipper and then her hands, each with `name`, `day_rate` and [`fares_home`] by port |
 | `rates` | `fuel_per_litre`, `fuel_can`, `provisions_per_day` for one person, [`currency`: "ZAR"] |
-| [`practice`] | [`start_hour`: 8], [`weather_percent`: 20], [`reserve_percent` of fuel: 20], and [`crew_rules`], a list of `{"from_miles": 200, "crew": 3}`. The usual crew is 2, then 3 from 200 miles and 4 from 1,000. Her list replaces all of that, and a leg that none of her rules covers is sailed alone |
+| [`practice`] | [`start_hour`: 8], [`weather_percent`: 20], [`reserve_percent` of fuel: 20], and [`crew_rules`], a list of `{"from_miles": 200, "crew": 3}`. The usual crew is 2, then 3 from 200 miles and 4 from 1,000. Her list replaces all of that, and the delivery is refused if a leg is shorter than every rule's `from_miles`. To sail alone, she gives a rule with a `crew` of 1 |
 
 Prices, knots and `litres_per_hour` can have two decimal places, and other numbers are whole.
 [NOTES.md](NOTES.md) has the finer rules and the open questions.
@@ -60,7 +60,7 @@ These hold for every quote that `price` returns ([src/rules.stet](src/rules.stet
 - Each leg's hours at sea, hours for weather, litres burned and litres in reserve follow from what was
   entered, rounded up. The legs run on from the start hour without a gap.
 - Every leg has at least the crew that the rules require for its length, and gives both numbers
-  correctly.
+  correctly. Some rule covers every leg, and nobody sails one alone unless a rule with a crew of 1 does.
 - Each person joins for the first leg that needs them and leaves after the last, at the ports and on
   the days given. Nobody sails whom no leg needs.
 - No name is listed twice, and each person is paid one day's rate for each date from their first hour
@@ -74,8 +74,10 @@ These hold for every quote that `price` returns ([src/rules.stet](src/rules.stet
 
 These hold of refusals ([src/reasons.stet](src/reasons.stet)):
 
-- A delivery is refused if a leg needs more crew than are listed or more fuel than can be held, if a
-  name is listed twice, or if a fare that's needed is missing.
+- A delivery is refused if no crew rule covers a leg, if a leg needs more crew than are listed or more
+  fuel than can be held, if a name is listed twice, or if a fare that's needed is missing.
+- A refusal for want of a crew rule names the first leg that has none. A missing fare is only reported
+  once every leg has one.
 - The reason that's given is true, down to its leg, names and figures. For "too large", it's only
   proved that the delivery is beyond the sizes below.
 - Any other delivery is priced, unless it's refused as too large. That never happens within the sizes

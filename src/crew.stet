@@ -19,22 +19,59 @@ pub fn Stint.sails(self, leg: Int) -> Bool {
 // Days are counted over the whole stint and not leg by leg, so one that two legs share counts once.
 pub fn Stint.days(self) -> Positive { @last_day - @first_day + 1 }
 
-// This count is the most that any rule asks of a leg, or 1 for the skipper if none applies.
+pub spec fn is_covered(miles: Int, rules: [CrewRule]) -> Bool {
+  any rule in rules { miles >= rule.from_miles }
+}
+
+pub spec fn are_covered(legs: [Leg], rules: [CrewRule]) -> Bool {
+  every leg in legs { is_covered(leg.miles, rules) }
+}
+
+// The leg with this index has these miles, and is the first that no rule covers.
+pub spec fn is_first_uncovered(leg: Size, miles: Int, legs: [Leg], rules: [CrewRule]) -> Bool {
+  leg < legs.size
+    and miles == legs[leg].miles
+    and not is_covered(miles, rules)
+    and are_covered(legs[..leg], rules)
+}
+
+// This count is the most that any rule asks of a leg.
 pub spec fn is_required(count: Int, miles: Int, rules: [CrewRule]) -> Bool {
   every rule in rules {
     if miles >= rule.from_miles { count >= rule.crew }
-  } and (count == 1 or any rule in rules { miles >= rule.from_miles and count == rule.crew })
+  } and any rule in rules { miles >= rule.from_miles and count == rule.crew }
 }
 
-pub fn required(miles: Int, rules: [CrewRule]) -> Positive {
-  claim is_required(result, miles, rules)
+// Returns none if no rule covers a leg of this length.
+fn required(miles: Int, rules: [CrewRule]) -> Positive? {
+  claim (result is not none) == is_covered(miles, rules)
+  claim if result is some(count) { is_required(count, miles, rules) }
 
-  rules.filter(rule => miles >= rule.from_miles).max_by(rule => rule.crew)?.crew else 1
+  rules.filter(rule => miles >= rule.from_miles).max_by(rule => rule.crew)?.crew
+}
+
+// Refuses a leg that no rule covers, since there's no knowing what crew she wants for it.
+pub fn required_by_leg(legs: [Leg], rules: [CrewRule]) -> List<Positive> {
+  claim succeeds == are_covered(legs, rules)
+  claim if succeeds {
+    result.size == legs.size and every i, leg in legs { is_required(result[i], leg.miles, rules) }
+  }
+
+  claim if fails refusal {
+    refusal is :no_crew_rule(leg, miles) and is_first_uncovered(leg, miles, legs, rules)
+  }
+
+  var needs = List<Positive>()
+  for i, leg in legs {
+    needs.push(required(leg.miles, rules) else fail Refusal.no_crew_rule(i, leg.miles))
+  }
+
+  needs
 }
 
 // The leg can't sail without whoever has this place on the crew list. The skipper's place is 0.
 pub spec fn is_needed(place: Int, leg: Leg, rules: [CrewRule]) -> Bool {
-  place == 0 or any rule in rules { leg.miles >= rule.from_miles and rule.crew > place }
+  any rule in rules { leg.miles >= rule.from_miles and rule.crew > place }
 }
 
 // The stint runs from the first leg that needs this person to the last.
@@ -98,11 +135,15 @@ pub fn plan(legs: [Leg], timings: [Timing], people: [Person], rules: [CrewRule])
   require legs.size == timings.size
   proved require schedule.is_in_order(timings)
   claim succeeds
-    == (are_distinct(people) and every leg in legs { required(leg.miles, rules) <= people.size })
+    == (are_distinct(people)
+      and are_covered(legs, rules)
+      and every leg in legs { not is_needed(people.size, leg, rules) })
   claim if succeeds { result.size <= people.size }
   claim if succeeds {
     every i, leg in legs {
-      result.count(stint => stint.sails(i)) >= required(leg.miles, rules)
+      every rule in rules {
+        if leg.miles >= rule.from_miles { result.count(stint => stint.sails(i)) >= rule.crew }
+      }
     }
   }
 
@@ -125,6 +166,7 @@ pub fn plan(legs: [Leg], timings: [Timing], people: [Person], rules: [CrewRule])
   claim if fails refusal {
     match refusal {
       :listed_twice(name) => is_listed_twice(name, people)
+      :no_crew_rule(leg, miles) => is_first_uncovered(leg, miles, legs, rules)
       :too_few_crew(leg, count, listed) => leg < legs.size
         and is_required(count, legs[leg].miles, rules)
         and listed == people.size
@@ -134,7 +176,7 @@ pub fn plan(legs: [Leg], timings: [Timing], people: [Person], rules: [CrewRule])
   }
 
   check_distinct(people)
-  needs = legs.map(leg => required(leg.miles, rules))
+  needs = required_by_leg(legs, rules)
   if needs.find_where(need => need > people.size) is some(leg) {
     fail Refusal.too_few_crew(leg, needs[leg], people.size)
   }

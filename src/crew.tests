@@ -18,10 +18,10 @@ test "the usual crew is 2, then 3 from 200 miles and 4 from 1,000" {
   expect [1, 199, 200, 999, 1000, 30_000].map(miles => required(miles, rules)) == [2, 2, 3, 3, 4, 4]
 }
 
-test "the strictest rule wins, and with no rule the skipper sails alone" {
+test "the strictest rule wins, and with no rule there's no answer" {
   rules = [CrewRule { from_miles: 500, crew: 2 }, CrewRule { from_miles: 100, crew: 5 }]
-  expect [99, 100, 500].map(miles => required(miles, rules)) == [1, 5, 5]
-  expect required(5000, []) == 1
+  expect [99, 100, 500].map(miles => required(miles, rules)) == [none, 5, 5]
+  expect required(5000, []) is none
 }
 
 test "three short hops on one day are one day's work" {

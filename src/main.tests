@@ -101,6 +101,21 @@ test "the skipper isn't quoted alone for a leg that her rules leave out" with sc
   })
 }
 
+// Pieter has no fare from Mossel Bay, where he'd leave if the second leg didn't need him.
+test "a leg with no crew rule is reported ahead of a missing fare" with scenarios {
+  with_tool(() => {
+    expect run_with_rules([(240, 3), (49, 2)])
+      == stopped(1, "refused: no crew rule covers leg 2; add one with from_miles of 48 or less")
+  })
+}
+
+test "a rule covers a leg of just its miles, and none has to start at 0" with scenarios {
+  with_tool(() => {
+    expect run_with_rules([(240, 3), (48, 2)])
+      == CommandResult { stdout: knysna_quote.utf8_lossy() }
+  })
+}
+
 test "no cans are permitted unless she says so" with scenarios {
   with_tool(() => {
     expect run_changed(`, "max_cans": 2`, "") == run_changed(`"max_cans": 2`, `"max_cans": 0`)

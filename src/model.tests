@@ -92,8 +92,14 @@ fn least(is_enough: fn(Int) -> Bool) -> Int {
 
 fn modeled(trip: Delivery) -> Outcome {
   Delivery { yacht, rates, practice, .. } = trip
+  for i, leg in trip.legs {
+    if practice.crew_rules.all(rule => leg.miles < rule.from_miles) {
+      return :refused(:no_crew_rule(i, leg.miles))
+    }
+  }
+
   sizes = trip.legs.map(leg => least(n => {
-    n >= 1 and practice.crew_rules.all(rule => leg.miles < rule.from_miles or n >= rule.crew)
+    practice.crew_rules.all(rule => leg.miles < rule.from_miles or n >= rule.crew)
   }))
 
   if sizes.find_where(size => size > trip.crew.size) is some(leg) {
@@ -161,5 +167,10 @@ fn quoted(trip: Delivery) -> Outcome {
 }
 
 test "a quote, or its refusal, matches the model" (sample: Sample) {
-  expect quoted(sample.delivery()) == modeled(sample.delivery())
+  var trip = sample.delivery()
+  expect quoted(trip) == modeled(trip)
+
+  // Drawn rules often leave a leg out, so this lets those passages be priced too.
+  trip.practice.crew_rules.push(CrewRule { from_miles: 0, crew: 1 })
+  expect quoted(trip) == modeled(trip)
 }

@@ -142,6 +142,7 @@ fn plan_legs(
   members: [CrewMember],
 ) -> List<LegPlan> {
   require timings.size == delivery.legs.size and stops.size == delivery.legs.size
+  proved require crew.are_covered(delivery.legs, delivery.practice.crew_rules)
   claim succeeds or fails :too_large
   spec is_ordinary = ordinary.is_delivery(delivery)
     and every stop in stops { stop.bought <= ordinary.leg_litres }
@@ -155,7 +156,7 @@ fn plan_legs(
         and leg.to == delivery.legs[i].to
         and leg.miles == delivery.legs[i].miles
         and leg.timing == timings[i]
-        and leg.crew_required == crew.required(leg.miles, delivery.practice.crew_rules)
+        and crew.is_required(leg.crew_required, leg.miles, delivery.practice.crew_rules)
         and leg.fuel == stops[i]
         and leg.crew_aboard == members.count(member => member.stint.sails(i))
         and leg.fuel_cost
@@ -163,6 +164,7 @@ fn plan_legs(
     }
   }
 
+  crew_required = crew.required_by_leg(delivery.legs, delivery.practice.crew_rules)
   var legs = List<LegPlan>()
   for i, leg in delivery.legs {
     invariant if is_ordinary {
@@ -174,7 +176,7 @@ fn plan_legs(
       to: leg.to,
       miles: leg.miles,
       timing: timings[i],
-      crew_required: crew.required(leg.miles, delivery.practice.crew_rules),
+      crew_required: crew_required[i],
       crew_aboard: members.count(member => member.stint.sails(i)),
       fuel: stops[i],
       fuel_cost: cost_of(stops[i].bought, leg.fuel_per_litre else delivery.rates.fuel_per_litre),

@@ -76,6 +76,19 @@ test "a hand who joins later stays aboard for a leg that requires fewer" {
   expect quote.crew.map(member => member.joins_at) == ["Cape Town", "Cape Town", "Hout Bay"]
 }
 
+test "she can sail alone by a rule with a crew of 1" {
+  var trip = to_knysna()
+  trip.practice.crew_rules = [CrewRule { from_miles: 0, crew: 1 }]
+  quote = price(trip)
+  expect quote.crew.map(member => member.name) == ["Thandi"]
+  expect quote.fixed_fee == 6000 and quote.expenses.total == 3748.25 and quote.total == 9748.25
+}
+
+test "a leg with no rule isn't said to need a crew of 1, even if nobody is listed" {
+  trip = Delivery { ..to_knysna(), crew: [], practice: Practice { crew_rules: [] } }
+  expect price(trip) fails :no_crew_rule(0, 240)
+}
+
 test "a missing fare isn't taken to be free" {
   var trip = to_knysna()
   trip.crew[2] = person("Aisha", 800, [("Knysna", 600)])

@@ -20,16 +20,19 @@ pub spec fn is_true(refusal: Refusal, delivery: Delivery) -> Bool {
   Delivery { yacht, legs, practice, .. } = delivery
   people = delivery.crew
   match refusal {
+    :no_crew_rule(leg, miles) => crew.is_first_uncovered(leg, miles, legs, practice.crew_rules)
     :too_few_crew(leg, required, listed) => leg < legs.size
       and crew.is_required(required, legs[leg].miles, practice.crew_rules)
       and listed == people.size
       and listed < required
     :listed_twice(name) => crew.is_listed_twice(name, people)
-    :no_fare_home(name, from) => any place, person in people {
-      person.name == name
-        and not person.fares_home.has(from)
-        and any i, leg in legs { leg.to == from and leaves_after(delivery, place, i) }
-    }
+    // Who leaves where isn't known until every leg has a rule.
+    :no_fare_home(name, from) => crew.are_covered(legs, practice.crew_rules)
+      and any place, person in people {
+        person.name == name
+          and not person.fares_home.has(from)
+          and any i, leg in legs { leg.to == from and leaves_after(delivery, place, i) }
+      }
     :too_much_fuel(leg, needed, capacity) => leg < legs.size
       and needed == fuel.litres_needed(legs[leg], yacht, practice.reserve_percent)
       and capacity == fuel.capacity(yacht)
@@ -42,7 +45,8 @@ pub spec fn is_true(refusal: Refusal, delivery: Delivery) -> Bool {
 pub spec fn is_workable(delivery: Delivery) -> Bool {
   Delivery { yacht, legs, practice, .. } = delivery
   crew.are_distinct(delivery.crew) and every i, leg in legs {
-    not crew.is_needed(delivery.crew.size, leg, practice.crew_rules)
+    crew.is_covered(leg.miles, practice.crew_rules)
+      and not crew.is_needed(delivery.crew.size, leg, practice.crew_rules)
       and fuel.litres_needed(leg, yacht, practice.reserve_percent) <= fuel.capacity(yacht)
       and every place, person in delivery.crew {
         if leaves_after(delivery, place, i) { person.fares_home.has(leg.to) }

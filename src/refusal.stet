@@ -2,6 +2,7 @@
 
 // A leg is given by its index in the delivery's list, though messages count from 1.
 pub type Refusal =
+  | no_crew_rule(leg: Size, miles: Int)  // the first leg that no rule covers
   | too_few_crew(leg: Size, required: Int, listed: Int)
   | listed_twice(name: Text)
   | no_fare_home(name: Text, from: Text)
@@ -11,6 +12,8 @@ pub type Refusal =
 pub Refusal is Shown {
   fn text(self) -> Text {
     match self {
+      :no_crew_rule(leg, miles) =>
+        "no crew rule covers leg {leg + 1}; add one with from_miles of {miles} or less"
       :too_few_crew(leg, required, listed) =>
         "leg {leg + 1} needs a crew of {required}, but the crew list has {listed}"
       :listed_twice(name) => "{name} is on the crew list twice"

@@ -39,7 +39,7 @@ pub spec fn shows_where_people_join_and_leave(quote: Quote) -> Bool {
   }
 }
 
-// A leg's `crew_required` is the most that any rule asks of it, or 1 if none applies.
+// A leg's `crew_required` is the most that any rule asks of it.
 pub spec fn shows_the_crew_required(delivery: Delivery, quote: Quote) -> Bool {
   lines_up(delivery, quote) and every i, leg in delivery.legs {
     crew.is_required(quote.legs[i].crew_required, leg.miles, delivery.practice.crew_rules)

@@ -13,7 +13,8 @@ delivery() {
     }
     printf "], \"crew\": [{\"name\": \"Thandi\", \"day_rate\": 10, \"fares_home\": {\"Hout Bay\": 3}}],"
     printf "\"rates\": {\"fuel_per_litre\": 1, \"fuel_can\": 0, \"provisions_per_day\": 2},"
-    printf "\"practice\": {\"start_hour\": 0, \"weather_percent\": 0, \"crew_rules\": []}}"
+    printf "\"practice\": {\"start_hour\": 0, \"weather_percent\": 0,"
+    printf "\"crew_rules\": [{\"from_miles\": 0, \"crew\": 1}]}}"
   }'
 }
 
