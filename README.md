@@ -25,7 +25,10 @@ read, and 3 if the quote can't be written.
 | [`practice`] | [`start_hour`: 8], [`weather_percent`: 20], [`reserve_percent` of fuel: 20], and [`crew_rules`], a list of `{"from_miles": 200, "crew": 3}`. The usual crew is 2, then 3 from 200 miles and 4 from 1,000. Her list replaces all of that, and the delivery is refused if a leg is shorter than every rule's `from_miles`. To sail alone, she gives a rule with a `crew` of 1 |
 
 Prices, knots and `litres_per_hour` can have two decimal places, and other numbers are whole.
-[NOTES.md](NOTES.md) has the finer rules and the open questions.
+
+Time allowed for weather burns no fuel, even on a leg that's all motoring. The reserve is what covers
+it, so to carry more fuel for bad weather, raise `reserve_percent`. [NOTES.md](NOTES.md) has the finer
+rules.
 
 ## The library
 
