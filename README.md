@@ -24,7 +24,9 @@ read, and 3 if the quote can't be written.
 | `rates` | `fuel_per_litre`, `fuel_can`, `provisions_per_day` for one person, [`currency`: "ZAR"] |
 | [`practice`] | [`start_hour`: 8], [`weather_percent`: 20], [`reserve_percent` of fuel: 20], and [`crew_rules`], a list of `{"from_miles": 200, "crew": 3}`. The usual crew is 2, then 3 from 200 miles and 4 from 1,000. Her list replaces all of that, and the delivery is refused if a leg is shorter than every rule's `from_miles`. To sail alone, she gives a rule with a `crew` of 1 |
 
-Prices, knots and `litres_per_hour` can have two decimal places, and other numbers are whole.
+Prices, knots and `litres_per_hour` can have two decimal places, and other numbers are whole. Both
+speeds must be given, but one that isn't used may be 0: `sail_knots` when `motoring_percent` is 100,
+and `motor_knots` when it's 0.
 
 Time allowed for weather burns no fuel, even on a leg that's all motoring. The reserve is what covers
 it, so to carry more fuel for bad weather, raise `reserve_percent`. [NOTES.md](NOTES.md) has the finer
@@ -53,7 +55,8 @@ fn main() {
 ```
 
 `price` returns a [Quote](src/quote.stet) or fails with a [Refusal](src/refusal.stet), and `to_text`
-lays a quote out as the command does.
+lays a quote out as the command does. The types rule out what the command calls wrong input, so
+building a `Leg` that uses a speed of 0 panics. Check figures from outside first, or read them as JSON.
 
 ## What's proved
 
@@ -89,7 +92,7 @@ These hold of refusals ([src/reasons.stet](src/reasons.stet)):
 | Figure | Proved for |
 |-|-|
 | Legs, and people on the crew list | Up to 1,000 and 100 |
-| A leg | Up to 30,000 miles at 1 to 100 knots, with up to 10,000 hours in port |
+| A leg | Up to 30,000 miles at 1 to 100 knots, with up to 10,000 hours in port. A speed that isn't used can be any figure, or 0 |
 | Allowances for weather and reserve fuel | Up to 300% |
 | Fuel under engine | Up to 100 litres an hour |
 | Each price, rate, fee and fare | Up to 1,000,000 |

@@ -5,7 +5,7 @@ import ./names
 
 pub type Name = Text where not names.is_blank(it), "can't be blank"
 pub type Hundredths = Decimal(2)
-pub type Knots = Hundredths where it > 0
+pub type Knots = Hundredths where it >= 0, "can't be negative"
 pub type FuelRate = Hundredths where it >= 0
 pub type Share = Int where 0 <= it <= 100
 pub type HourOfDay = Int where 0 <= it <= 23
@@ -49,6 +49,10 @@ pub data Leg {
   fuel_per_litre: Price? = none,   // replaces the usual price, where this leg starts
   port_fee: Price = 0,             // at `to`
 }
+  where sail_knots > 0 or motoring_percent == 100,
+    "sail_knots must be more than 0 unless motoring_percent is 100",
+    motor_knots > 0 or motoring_percent == 0,
+    "motor_knots must be more than 0 unless motoring_percent is 0"
 
 pub data Person {
   name: Name,

@@ -29,6 +29,18 @@ fn run_with_rules(rules: [(Int, Int)]) -> CommandResult {
   run_changed(`"rates"`, `"practice": {"crew_rules": [` + listed + `]}, "rates"`)
 }
 
+// Quotes the example with other speeds, and another share of motoring, on the leg with this index.
+fn run_with_speeds(leg: Size, sail: Int, motor: Int, percent: Int) -> CommandResult {
+  run_changed(
+    [speeds_json(5, 7, 50), speeds_json(5, 6, 100)][leg],
+    speeds_json(sail, motor, percent),
+  )
+}
+
+fn speeds_json(sail: Int, motor: Int, percent: Int) -> Text {
+  "\"sail_knots\": {sail}, \"motor_knots\": {motor},\n     \"motoring_percent\": {percent}"
+}
+
 fn stopped(exit_code: u8, message: Str) -> CommandResult {
   CommandResult { exit_code, stderr: "yacht-quote: {message}\n" }
 }
@@ -152,13 +164,44 @@ test "bad input is pointed out, and exits with 2" with scenarios {
     expect run_changed(": 50,", ": 101,")
       == stopped(2, `"legs[0].motoring_percent": must be 0 to 100`)
     expect run_changed(`"sail_knots": 5`, `"sail_knots": 0`)
-      == stopped(2, `"legs[0].sail_knots": must be more than 0`)
+      == stopped(2, `"legs[0]": sail_knots must be more than 0 unless motoring_percent is 100`)
     expect run_changed("350", "-350") == stopped(2, `"legs[0].port_fee": must be at least 0`)
     expect run_changed("21.95", "21.955")
       == stopped(2, `"rates.fuel_per_litre": must have at most 2 digits after the point`)
     expect run_changed("Aisha", " ") == stopped(2, `"crew[2].name": can't be blank`)
     expect run_changed(`"rates"`, `"practice": {"start_hour": 24}, "rates"`)
       == stopped(2, `"practice.start_hour": must be 0 to 23`)
+  })
+}
+
+test "a leg that's all motoring needs no sailing speed" with scenarios {
+  with_tool(() => {
+    expect run_with_speeds(1, sail: 0, motor: 6, percent: 100)
+      == CommandResult { stdout: knysna_quote.utf8_lossy() }
+  })
+}
+
+test "a speed that's used can't be 0" with scenarios {
+  with_tool(() => {
+    expect run_with_speeds(1, sail: 0, motor: 6, percent: 99)
+      == stopped(2, `"legs[1]": sail_knots must be more than 0 unless motoring_percent is 100`)
+    expect run_with_speeds(0, sail: 5, motor: 0, percent: 1)
+      == stopped(2, `"legs[0]": motor_knots must be more than 0 unless motoring_percent is 0`)
+    expect run_with_speeds(1, sail: 0, motor: 0, percent: 100)
+      == stopped(2, `"legs[1]": motor_knots must be more than 0 unless motoring_percent is 0`)
+  })
+}
+
+test "a speed that isn't used still can't be negative or left out" with scenarios {
+  with_tool(() => {
+    expect run_with_speeds(1, sail: -1, motor: 6, percent: 100)
+      == stopped(2, `"legs[1].sail_knots": can't be negative`)
+    expect run_with_speeds(0, sail: 5, motor: -1, percent: 0)
+      == stopped(2, `"legs[0].motor_knots": can't be negative`)
+    expect run_changed(speeds_json(5, 6, 100), `"motor_knots": 6, "motoring_percent": 100`)
+      == stopped(2, `"legs[1].sail_knots": is needed`)
+    expect run_changed(speeds_json(5, 7, 50), `"sail_knots": 5, "motoring_percent": 0`)
+      == stopped(2, `"legs[0].motor_knots": is needed`)
   })
 }
 

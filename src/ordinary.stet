@@ -7,8 +7,8 @@ pub spec fn is_price(price: Price) -> Bool { price <= 1_000_000 }
 
 pub spec fn is_leg(leg: Leg) -> Bool {
   leg.miles <= 30_000
-    and 1 <= leg.sail_knots <= 100
-    and 1 <= leg.motor_knots <= 100
+    and (leg.motoring_percent == 100 or 1 <= leg.sail_knots <= 100)
+    and (leg.motoring_percent == 0 or 1 <= leg.motor_knots <= 100)
     and leg.port_hours <= 10_000
     and (leg.weather_percent else 0) <= 300
     and is_price(leg.fuel_per_litre else 0)

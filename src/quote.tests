@@ -64,6 +64,16 @@ test "a quote that was worked by hand" {
   expect quote.total == 16_378.25
 }
 
+test "a leg that's all sailing needs no motoring speed" {
+  var trip = to_knysna()
+  trip.legs[0] = Leg { ..trip.legs[0], motor_knots: 0, motoring_percent: 0 }
+  quote = price(trip)
+  expect quote.legs[0].timing.sea_hours == 48 and quote.legs[0].timing.weather_hours == 10
+  expect quote.legs.map(leg => (leg.fuel.need.burn, leg.fuel.bought)) == [(0, 0), (20, 9)]
+  expect quote.cans == 0
+  expect quote.fixed_fee == 14_000 and quote.expenses.total == 4225.50 and quote.total == 18_225.50
+}
+
 test "a hand who joins later stays aboard for a leg that requires fewer" {
   var trip = to_knysna()
   trip.legs = [("Hout Bay", 20), ("Mossel Bay", 230), ("Sedgefield", 40), ("Knysna", 200)].map(
