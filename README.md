@@ -97,6 +97,9 @@ These hold of refusals ([src/reasons.stet](src/reasons.stet)):
 | Fuel under engine | Up to 100 litres an hour |
 | Each price, rate, fee and fare | Up to 1,000,000 |
 
+Two deliveries that differ only in speeds that aren't used never get different quotes. Within those
+sizes, if one is priced then so is the other ([src/proved.stet](src/proved.stet)).
+
 No input makes the command panic. Once its command line is accepted, it exits with 1, 2 or 3 just as
 described above, and otherwise with 0, having printed the quote for the delivery that it read.
 
@@ -109,7 +112,8 @@ described above, and otherwise with 0, having printed the quote for the delivery
   other capitals, spaces and invisible characters. The proofs about crew and pay rely on it. One
   person who's entered under two spellings is taken for two, and so is counted and paid twice.
 - Beyond the sizes above, examples test that a delivery is priced if its arithmetic fits in 64 bits and
-  refused if it doesn't. The built command is run on 100,000 legs.
+  refused if it doesn't, and that a speed that isn't used doesn't make it too large.
+  The built command is run on 100,000 legs.
 
 Quotes and refusals are also compared with a slow model on generated passages, as a second opinion on
 the proved rules.

@@ -174,3 +174,18 @@ test "a quote, or its refusal, matches the model" (sample: Sample) {
   trip.practice.crew_rules.push(CrewRule { from_miles: 0, crew: 1 })
   expect quoted(trip) == modeled(trip)
 }
+
+test "a speed that isn't used changes nothing, even if it's 0 or huge" (sample: Sample) {
+  var trip = sample.delivery()
+  trip.practice.crew_rules.push(CrewRule { from_miles: 0, crew: 1 })
+  for edit leg in trip.legs { leg.motoring_percent = leg.motoring_percent % 2 * 100 }
+  expected = modeled(trip)
+
+  for unused in [0, 1, Int.max_value()].map(units => Hundredths.units(units)) {
+    for edit leg in trip.legs {
+      if leg.motoring_percent == 100 { leg.sail_knots = unused } else { leg.motor_knots = unused }
+    }
+
+    expect quoted(trip) == expected
+  }
+}

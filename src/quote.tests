@@ -1,5 +1,5 @@
 import ./amounts { Money }
-import ./delivery { CrewRule, Leg, Person, Practice, Rates, Yacht }
+import ./delivery { CrewRule, Hundredths, Leg, Person, Practice, Rates, Yacht }
 
 fn person(name: Name, day_rate: Price, fares: List<(Text, Price)>) -> Person {
   Person { name, day_rate, fares_home: Map.of_pairs(fares) }
@@ -109,6 +109,15 @@ test "a price that doesn't fit is refused" {
   var trip = to_knysna()
   trip.port_fee = Money.units(Int.max_value())
   expect price(trip) fails :too_large
+}
+
+test "a huge speed that isn't used isn't too large, even beyond the ordinary sizes" {
+  var trip = Delivery { ..to_knysna(), port_fee: 2_000_000 }
+  trip.legs[0].motoring_percent = 0
+  before = price(trip)
+  trip.legs[0].motor_knots = Hundredths.units(Int.max_value())
+  trip.legs[1].sail_knots = Hundredths.units(Int.max_value())
+  expect price(trip) == before
 }
 
 // Each leg takes 10,000 + 30,000 + 90,000 hours, and burns 3,000,000 litres.

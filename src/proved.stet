@@ -1,0 +1,128 @@
+// A speed that isn't used never changes a quote. That compares two deliveries, so it can't be one
+// of the claims on `quote.price`. It follows from them, since they leave no figure of a quote open.
+import ./crew
+import ./delivery { Delivery, Leg }
+import ./fuel
+import ./ordinary
+import ./quote { Quote }
+import ./reasons
+import ./rules
+import ./schedule
+
+pub spec fn are_legs_alike(a: Leg, b: Leg) -> Bool {
+  a.to == b.to
+    and a.miles == b.miles
+    and a.motoring_percent == b.motoring_percent
+    and (a.motoring_percent == 100 or a.sail_knots == b.sail_knots)
+    and (a.motoring_percent == 0 or a.motor_knots == b.motor_knots)
+    and a.port_hours == b.port_hours
+    and a.weather_percent == b.weather_percent
+    and a.fuel_per_litre == b.fuel_per_litre
+    and a.port_fee == b.port_fee
+}
+
+// The two deliveries differ only in speeds that aren't used.
+pub spec fn are_alike(a: Delivery, b: Delivery) -> Bool {
+  identical(b, Delivery { ..a, legs: b.legs })
+    and a.legs.size == b.legs.size
+    and every i, leg in a.legs { are_legs_alike(leg, b.legs[i]) }
+}
+
+pub proof fn unused_speeds_change_no_quote(a: Delivery, b: Delivery) {
+  require are_alike(a, b)
+  claim if quote.price(a) returns first and quote.price(b) returns second { first == second }
+
+  if quote.price(a) returns first and quote.price(b) returns second {
+    same_hours(a, b, first, second, a.legs.size)
+    same_fuel(a, b, first, second, a.legs.size)
+    same_crew(a, b, first, second)
+    prove every i, leg in first.legs { leg == second.legs[i] }
+    prove first.legs == second.legs
+    prove first.cans == second.cans
+    prove a.legs.map(leg => leg.port_fee) == b.legs.map(leg => leg.port_fee)
+    prove first.expenses == second.expenses
+  }
+}
+
+// Beyond the ordinary sizes, no claim says just when a delivery is too large, so that's only
+// tested.
+pub proof fn unused_speeds_cause_no_refusal(a: Delivery, b: Delivery) {
+  require are_alike(a, b) and ordinary.is_delivery(a)
+  claim if quote.price(a) succeeds { quote.price(b) succeeds } by {
+    prove ordinary.is_delivery(b)
+    prove every i, leg in a.legs {
+      fuel.litres_burned(leg, a.yacht) == fuel.litres_burned(b.legs[i], a.yacht)
+    }
+
+    prove reasons.is_workable(b)
+  }
+}
+
+// Each leg starts where the one before it ends, so this goes by induction on the first `count`
+// legs.
+proof fn same_hours(a: Delivery, b: Delivery, first: Quote, second: Quote, count: Size) {
+  require are_alike(a, b) and count <= a.legs.size
+  require rules.hours_follow_the_legs(a, first) and rules.hours_follow_the_legs(b, second)
+  claim every i in 0..count { first.legs[i].timing == second.legs[i].timing }
+
+  if count > 0 {
+    same_hours(a, b, first, second, count - 1)
+    prove schedule.hourly_run(a.legs[count - 1]) == schedule.hourly_run(b.legs[count - 1])
+    prove first.legs[count - 1].timing.sea_hours == second.legs[count - 1].timing.sea_hours
+  }
+}
+
+spec fn is_fuelled(trip: Delivery, priced: Quote) -> Bool {
+  rules.litres_follow_the_legs(trip, priced)
+    and rules.no_fuel_is_bought_again(trip, priced)
+    and rules.cans_are_just_enough(trip, priced)
+}
+
+proof fn same_fuel(a: Delivery, b: Delivery, first: Quote, second: Quote, count: Size) {
+  require are_alike(a, b) and count <= a.legs.size
+  require is_fuelled(a, first) and is_fuelled(b, second)
+  claim every i in 0..count { first.legs[i].fuel == second.legs[i].fuel }
+
+  if count > 0 {
+    same_fuel(a, b, first, second, count - 1)
+    prove schedule.hourly_run(a.legs[count - 1]) == schedule.hourly_run(b.legs[count - 1])
+    prove first.legs[count - 1].fuel.need == second.legs[count - 1].fuel.need
+    prove first.legs[count - 1].fuel.carried_over == second.legs[count - 1].fuel.carried_over
+    prove first.legs[count - 1].fuel.bought == second.legs[count - 1].fuel.bought
+    prove first.legs[count - 1].fuel.cans == second.legs[count - 1].fuel.cans
+  }
+}
+
+spec fn is_crewed(trip: Delivery, priced: Quote) -> Bool {
+  rules.repeats_what_was_entered(trip, priced)
+    and rules.every_leg_is_crewed(trip, priced)
+    and rules.nobody_is_spare(trip, priced)
+    and rules.shows_where_people_join_and_leave(priced)
+    and rules.no_day_is_unpaid(trip, priced)
+    and rules.everyone_gets_home(trip, priced)
+    and rules.expenses_are_at_cost(trip, priced)
+}
+
+proof fn same_crew(a: Delivery, b: Delivery, first: Quote, second: Quote) {
+  require are_alike(a, b) and is_crewed(a, first) and is_crewed(b, second)
+  require every i, leg in first.legs { leg.timing == second.legs[i].timing }
+  claim first.crew == second.crew
+
+  prove every place, member in first.crew {
+    place < second.crew.count(other => other.stint.sails(member.stint.first_leg))
+  }
+
+  prove every place, member in second.crew {
+    place < first.crew.count(other => other.stint.sails(member.stint.first_leg))
+  }
+
+  prove first.crew.size == second.crew.size
+  prove every place, member in first.crew {
+    member.stint.first_leg == second.crew[place].stint.first_leg
+      and member.stint.last_leg == second.crew[place].stint.last_leg
+  }
+
+  prove every place, member in first.crew { member.stint == second.crew[place].stint }
+  prove every i, leg in first.legs { leg.from == second.legs[i].from }
+  prove every place, member in first.crew { member == second.crew[place] }
+}
