@@ -37,10 +37,7 @@ pub proof fn unused_speeds_change_no_quote(a: Delivery, b: Delivery) {
     same_fuel(a, b, first, second, a.legs.size)
     same_crew(a, b, first, second)
     prove every i, leg in first.legs { leg == second.legs[i] }
-    prove first.legs == second.legs
-    prove first.cans == second.cans
     prove a.legs.map(leg => leg.port_fee) == b.legs.map(leg => leg.port_fee)
-    prove first.expenses == second.expenses
   }
 }
 
@@ -89,7 +86,6 @@ proof fn same_fuel(a: Delivery, b: Delivery, first: Quote, second: Quote, count:
     prove first.legs[count - 1].fuel.need == second.legs[count - 1].fuel.need
     prove first.legs[count - 1].fuel.carried_over == second.legs[count - 1].fuel.carried_over
     prove first.legs[count - 1].fuel.bought == second.legs[count - 1].fuel.bought
-    prove first.legs[count - 1].fuel.cans == second.legs[count - 1].fuel.cans
   }
 }
 
