@@ -66,7 +66,8 @@ These hold for every quote that `price` returns ([src/rules.stet](src/rules.stet
 - Each leg's hours at sea, hours for weather, litres burned and litres in reserve follow from what was
   entered, rounded up. The legs run on from the start hour without a gap.
 - Every leg has at least the crew that the rules require for its length, and gives both numbers
-  correctly. Some rule covers every leg, and nobody sails one alone unless a rule with a crew of 1 does.
+  correctly. Some rule covers every leg, and a leg is only sailed alone if a rule with a crew of 1
+  covers it.
 - Each person joins for the first leg that needs them and leaves after the last, at the ports and on
   the days given. Nobody sails whom no leg needs.
 - No name is listed twice, and each person is paid one day's rate for each date from their first hour
