@@ -6,11 +6,14 @@ There are no open questions.
 1. Every leg that's quoted has at least the crew that a rule gives for its length, and nobody sails
    alone unless a rule says so.
 2. Nobody is paid twice for one day, and nobody works a day unpaid.
-3. A leg needing more fuel than the tanks and permitted cans can hold is refused.
-4. Fuel left over is never bought again, and no leg starts short of fuel.
+3. No fuel is bought where none is sold, and every leg starts with its burn and reserve, within the
+   tanks and permitted cans. A delivery is refused for fuel just when no plan can do that.
+4. Fuel left over is never bought again: she buys no more litres in all than the passage needs.
 5. Everyone who sails gets one trip home, from the port where they leave.
 6. The fixed fee holds no expenses, expenses carry no markup, and the total is just those two.
 7. A speed that isn't used never changes a quote.
+8. With `cheapest_fuel`, no plan that keeps rule 3 costs less in fuel and cans.
+9. `fuel_on_sale`, `min_reserve_litres` and `cheapest_fuel` never change the fixed fee.
 
 ## Other rules
 - The hands' wages are part of the fixed fee, and she pays them out of it. What she buys from others
@@ -38,7 +41,10 @@ There are no open questions.
 - A name, port or currency that has only spaces and invisible characters is blank, and is rejected.
 - A port in `fares_home` has to be spelled exactly as in the leg. A missing fare is refused, so
   someone who lives where they leave needs a fare of 0.
-- Fuel is taken to be on sale at every port. Each leg buys just what it lacks, even if fuel costs
-  more at the next port, and what's left at the end stays with the yacht.
+- Fuel that's left at the end stays with the yacht, and isn't credited.
+- Of the refusals for fuel, the first leg that needs too much by itself is reported ahead of a first
+  port with no fuel, and that ahead of the first run of legs that needs too much.
 - The yacht starts with no cans. They're bought once, enough for the leg that uses most.
 - No figure has an upper limit, but a delivery is refused if its arithmetic doesn't fit in 64 bits.
+  That includes the litres for a run of legs to the next port with fuel or, with `cheapest_fuel`, to
+  the next that's as cheap.
