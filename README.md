@@ -22,11 +22,14 @@ read, and 3 if the quote can't be written.
 | `legs` | For each: `to`, nautical `miles`, `sail_knots`, `motor_knots`, `motoring_percent` of the time under way, [`port_hours` before leaving: 0], [`port_fee` on arrival: 0], and its own [`weather_percent`] or [`fuel_per_litre`] |
 | `crew` | The skipper and then her hands, each with `name`, `day_rate` and [`fares_home`] by port |
 | `rates` | `fuel_per_litre`, `fuel_can`, `provisions_per_day` for one person, [`currency`: "ZAR"] |
-| [`practice`] | [`start_hour`: 8], [`weather_percent`: 20], [`reserve_percent` of fuel: 20], and [`crew_rules`], a list of `{"from_miles": 200, "crew": 3}`. The usual crew is 2, then 3 from 200 miles and 4 from 1,000. Her list replaces all of that, and the delivery is refused if a leg is shorter than every rule's `from_miles`. To sail alone, she gives a rule with a `crew` of 1 |
+| [`practice`] | [`start_hour`: 8], [`weather_percent`: 20], [`reserve_percent` of fuel: 20], [`min_reserve_litres`: 0], and [`crew_rules`], a list of `{"from_miles": 200, "crew": 3}`. The usual crew is 2, then 3 from 200 miles and 4 from 1,000. Her list replaces all of that, and the delivery is refused if a leg is shorter than every rule's `from_miles`. To sail alone, she gives a rule with a `crew` of 1 |
 
 Prices, knots and `litres_per_hour` can have two decimal places, and other numbers are whole. Both
 speeds must be given, but one that isn't used may be 0: `sail_knots` when `motoring_percent` is 100,
 and `motor_knots` when it's 0.
+
+Each leg's reserve is `reserve_percent` of its burn or `min_reserve_litres`, whichever is more, even
+on a leg with no motoring. A reserve isn't burned, so the reserves of several legs don't add up.
 
 Time allowed for weather burns no fuel, even on a leg that's all motoring. The reserve is what covers
 it, so to carry more fuel for bad weather, raise `reserve_percent`. [NOTES.md](NOTES.md) has the finer

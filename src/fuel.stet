@@ -1,6 +1,6 @@
 // Follows the fuel from port to port. All volumes are in whole litres.
 import ./amounts { Count, add, multiply, percent_of }
-import ./delivery { Leg, Yacht }
+import ./delivery { Leg, Practice, Yacht }
 import ./ordinary
 import ./refusal { Refusal }
 import ./schedule
@@ -27,18 +27,17 @@ pub spec fn litres_burned(leg: Leg, yacht: Yacht) -> Int {
 }
 
 // The fewest litres that cover the burn and its reserve.
-pub spec fn litres_needed(leg: Leg, yacht: Yacht, reserve_percent: Count) -> Int {
-  (litres_burned(leg, yacht) * (100 + reserve_percent)).ceil_div(100)
+pub spec fn litres_needed(leg: Leg, yacht: Yacht, practice: Practice) -> Int {
+  burn = litres_burned(leg, yacht)
+  max((burn * (100 + practice.reserve_percent)).ceil_div(100), burn + practice.min_reserve_litres)
 }
 
-pub fn need(leg: Leg, yacht: Yacht, reserve_percent: Count) -> Need {
+pub fn need(leg: Leg, yacht: Yacht, practice: Practice) -> Need {
   claim succeeds or fails :too_large
   claim if succeeds { result.burn == litres_burned(leg, yacht) }
-  claim if succeeds {
-    result.with_reserve == litres_needed(leg, yacht, reserve_percent)
-  }
+  claim if succeeds { result.with_reserve == litres_needed(leg, yacht, practice) }
 
-  claim if ordinary.is_leg(leg) and yacht.litres_per_hour <= 100 and reserve_percent <= 300 {
+  claim if ordinary.is_leg(leg) and ordinary.is_fuel_use(yacht, practice) {
     succeeds and result.with_reserve <= ordinary.leg_litres
   }
 
@@ -46,7 +45,8 @@ pub fn need(leg: Leg, yacht: Yacht, reserve_percent: Count) -> Need {
   // the leg's sea hours, which have been rounded.
   scaled = multiply(multiply(leg.miles, leg.motoring_percent), yacht.litres_per_hour.units)
   burn = scaled.ceil_div(schedule.average_speed(leg))
-  Need { burn, with_reserve: add(burn, percent_of(burn, reserve_percent)) }
+  reserve = max(percent_of(burn, practice.reserve_percent), practice.min_reserve_litres)
+  Need { burn, with_reserve: add(burn, reserve) }
 }
 
 pub spec fn capacity(yacht: Yacht) -> Int { yacht.tank_litres + yacht.max_cans * yacht.can_litres }

@@ -41,6 +41,38 @@ fn speeds_json(sail: Int, motor: Int, percent: Int) -> Text {
   "\"sail_knots\": {sail}, \"motor_knots\": {motor},\n     \"motoring_percent\": {percent}"
 }
 
+// Quotes an example with each of these pieces of its text replaced.
+fn run_edited(example: [u8], edits: [Edit]) -> CommandResult {
+  var input = example.utf8_lossy()
+  for (before, after) in edits {
+    expect input.count(before) == 1
+    input = input.replace(before, after)
+  }
+
+  run_command("", input: input)
+}
+
+type Edit = (Text, Text)
+
+// This is for an example that has no practice of its own.
+fn practice(fields: Str) -> Edit { (`"rates"`, `"practice": {` + fields + `}, "rates"`) }
+
+// Returns the lines of a quote, with one space between their columns.
+fn rows(run: CommandResult) -> List<Text> {
+  run.stdout.lines().map(line => line.words().list().join(" "))
+}
+
+fn fuel_rows(run: CommandResult) -> List<Text> {
+  lines = rows(run)
+  first = lines.find("Litres, leaving Aboard Buy Burn Left Cans Cost") else panic("no fuel table")
+  end = lines.find("Crew Joins at Leaves at Days") else panic("no crew table")
+  copy lines[first + 1..end - 1]
+}
+
+fn buy_column(run: CommandResult) -> Text {
+  fuel_rows(run).map(row => "{row.words().list().reversed()[4]}").join(", ")
+}
+
 fn stopped(exit_code: u8, message: Str) -> CommandResult {
   CommandResult { exit_code, stderr: "yacht-quote: {message}\n" }
 }
@@ -232,5 +264,21 @@ test "a name can't put control characters in the quote" with scenarios {
   with_tool(() => {
     result = run_changed(each("Petrel", "Aisha", "Knysna"), `\u001b[2J`)
     expect result.exit_code == 0 and not result.stdout.has(27)
+  })
+}
+
+test "a least reserve is bought once, and counts toward a refusal" with scenarios {
+  with_tool(() => {
+    quoted = run_edited(knysna, [practice(`"min_reserve_litres": 8`)])
+    expect fuel_rows(quoted) == ["Cape Town 15 45 50 10 1 987.75", "Mossel Bay 10 18 20 8 0 450.00"]
+    expect rows(quoted).has("Estimated total 16,478.25")
+    expect buy_column(run_edited(knysna, [practice(`"min_reserve_litres": 30`)])) == "65, 20"
+    expect run_edited(knysna, [practice(`"min_reserve_litres": 31`)]) == stopped(
+      1,
+      "refused: leg 1 needs 81 L of fuel with its reserve, "
+        + "but the tanks and permitted cans hold 80 L",
+    )
+    expect run_edited(knysna, [practice(`"min_reserve_litres": -1`)])
+      == stopped(2, `"practice.min_reserve_litres": must be at least 0`)
   })
 }

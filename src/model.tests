@@ -31,6 +31,7 @@ data Sample {
   start_hour: HourOfDay,
   weather: Small,
   reserve: Small,
+  min_reserve: Small?,
   thirst: Small,
   aboard: Small,
   max_cans: Few,
@@ -75,6 +76,7 @@ fn Sample.delivery(self) -> Delivery {
       start_hour: @start_hour,
       weather_percent: @weather,
       reserve_percent: @reserve,
+      min_reserve_litres: @min_reserve else 0,
       crew_rules: @rules.map(((from_miles, hands)) => CrewRule { from_miles, crew: hands + 1 }),
     },
   }
@@ -132,7 +134,10 @@ fn modeled(trip: Delivery) -> Outcome {
 
     // The engine uses share / 100 * rate / 100 litres in each hour's run.
     burn = least(n => n * 10_000 * run >= leg.miles * 10_000 * share * yacht.litres_per_hour.units)
-    needed = least(n => n * 100 >= burn * (100 + practice.reserve_percent))
+    needed = least(n => {
+      n * 100 >= burn * (100 + practice.reserve_percent) and n - burn >= practice.min_reserve_litres
+    })
+
     bought.push(0)
     while litres < needed {
       if litres == yacht.tank_litres + cans * yacht.can_litres {

@@ -1,7 +1,7 @@
 // Figures that are roomy enough for a real delivery in rand, and are proved never to be refused as
 // too large. They aren't limits: a delivery beyond them is still priced if its arithmetic fits.
 import ./amounts { Price }
-import ./delivery { Delivery, Leg, Practice }
+import ./delivery { Delivery, Leg, Practice, Yacht }
 
 pub spec fn is_price(price: Price) -> Bool { price <= 1_000_000 }
 
@@ -19,10 +19,15 @@ pub spec fn is_passage(legs: [Leg], practice: Practice) -> Bool {
   legs.size <= 1000 and practice.weather_percent <= 300 and every leg in legs { is_leg(leg) }
 }
 
+pub spec fn is_fuel_use(yacht: Yacht, practice: Practice) -> Bool {
+  yacht.litres_per_hour <= 100
+    and practice.reserve_percent <= 300
+    and practice.min_reserve_litres <= 10_000
+}
+
 pub spec fn is_delivery(delivery: Delivery) -> Bool {
   is_passage(delivery.legs, delivery.practice)
-    and delivery.yacht.litres_per_hour <= 100
-    and delivery.practice.reserve_percent <= 300
+    and is_fuel_use(delivery.yacht, delivery.practice)
     and is_price(delivery.port_fee)
     and is_price(delivery.rates.fuel_per_litre)
     and is_price(delivery.rates.fuel_can)

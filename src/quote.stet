@@ -250,7 +250,7 @@ pub fn price(delivery: Delivery) -> Quote fails Refusal {
   Delivery { yacht, rates, practice, .. } = delivery
   timings = schedule.plan(delivery.legs, practice)
   stints = crew.plan(delivery.legs, timings, delivery.crew, practice.crew_rules)
-  needs = delivery.legs.map(leg => fuel.need(leg, yacht, practice.reserve_percent))
+  needs = delivery.legs.map(leg => fuel.need(leg, yacht, practice))
   stops = fuel.plan(needs, yacht)
 
   members = engage_crew(delivery, stints)

@@ -149,6 +149,7 @@ test "the dearest ordinary delivery is priced" {
       start_hour: 23,
       weather_percent: 300,
       reserve_percent: 300,
+      min_reserve_litres: 10_000,
       crew_rules: [CrewRule { from_miles: 0, crew: 100 }],
     },
   })

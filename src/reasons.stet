@@ -34,7 +34,7 @@ pub spec fn is_true(refusal: Refusal, delivery: Delivery) -> Bool {
           and any i, leg in legs { leg.to == from and leaves_after(delivery, place, i) }
       }
     :too_much_fuel(leg, needed, capacity) => leg < legs.size
-      and needed == fuel.litres_needed(legs[leg], yacht, practice.reserve_percent)
+      and needed == fuel.litres_needed(legs[leg], yacht, practice)
       and capacity == fuel.capacity(yacht)
       and needed > capacity
     :too_large => not ordinary.is_delivery(delivery)
@@ -47,7 +47,7 @@ pub spec fn is_workable(delivery: Delivery) -> Bool {
   crew.are_distinct(delivery.crew) and every i, leg in legs {
     crew.is_covered(leg.miles, practice.crew_rules)
       and not crew.is_needed(delivery.crew.size, leg, practice.crew_rules)
-      and fuel.litres_needed(leg, yacht, practice.reserve_percent) <= fuel.capacity(yacht)
+      and fuel.litres_needed(leg, yacht, practice) <= fuel.capacity(yacht)
       and every place, person in delivery.crew {
         if leaves_after(delivery, place, i) { person.fares_home.has(leg.to) }
       }

@@ -126,8 +126,7 @@ pub spec fn litres_follow_the_legs(delivery: Delivery, quote: Quote) -> Bool {
   lines_up(delivery, quote) and every i, leg in delivery.legs {
     need = quote.legs[i].fuel.need
     need.burn == fuel.litres_burned(leg, delivery.yacht)
-      and need.with_reserve
-        == fuel.litres_needed(leg, delivery.yacht, delivery.practice.reserve_percent)
+      and need.with_reserve == fuel.litres_needed(leg, delivery.yacht, delivery.practice)
   }
 }
 
