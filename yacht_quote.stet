@@ -6,6 +6,7 @@ import ./src/amounts
 import ./src/crew
 import ./src/delivery
 import ./src/fuel
+import ./src/passage
 import ./src/quote
 import ./src/refusal
 import ./src/report
@@ -41,7 +42,7 @@ pub type Expenses = quote.Expenses
 pub type Timing = schedule.Timing
 pub type Stint = crew.Stint
 pub type Fuelling = fuel.Fuelling
-pub type Need = fuel.Need
+pub type Need = passage.Need
 pub type Refusal = refusal.Refusal
 
 // Plans the passage and prices it, or says why it can't be done.

@@ -48,11 +48,14 @@ pub data Leg {
   weather_percent: Count? = none,  // replaces the usual allowance for this leg
   fuel_per_litre: Price? = none,   // replaces the usual price, where this leg starts
   port_fee: Price = 0,             // at `to`
+  fuel_on_sale: Bool = true,       // where this leg starts
 }
   where sail_knots > 0 or motoring_percent == 100,
     "sail_knots must be more than 0 unless motoring_percent is 100",
     motor_knots > 0 or motoring_percent == 0,
-    "motor_knots must be more than 0 unless motoring_percent is 0"
+    "motor_knots must be more than 0 unless motoring_percent is 0",
+    fuel_on_sale or fuel_per_litre is none,
+    "fuel_per_litre can't be given when fuel_on_sale is false"
 
 pub data Person {
   name: Name,

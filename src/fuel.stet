@@ -1,12 +1,11 @@
 // Follows the fuel from port to port. All volumes are in whole litres.
 import ./amounts { Count, add, multiply, percent_of }
-import ./delivery { Leg, Practice, Yacht }
+import ./delivery { Delivery, Leg, Practice, Yacht }
 import ./ordinary
+import ./passage { Need, Passage, Stage, capacity }
 import ./refusal { Refusal }
+import ./runs { Run }
 import ./schedule
-
-// What a leg should burn, and what it has to set out with, which includes the reserve.
-pub data Need { burn: Count, with_reserve: Count } where burn <= with_reserve
 
 pub data Fuelling {
   need: Need,
@@ -49,7 +48,17 @@ pub fn need(leg: Leg, yacht: Yacht, practice: Practice) -> Need {
   Need { burn, with_reserve: add(burn, reserve) }
 }
 
-pub spec fn capacity(yacht: Yacht) -> Int { yacht.tank_litres + yacht.max_cans * yacht.can_litres }
+// Gathers what the fuel is planned from.
+pub fn passage_of(delivery: Delivery) -> Passage {
+  Delivery { yacht, rates, practice, .. } = delivery
+  stages = delivery.legs.map(leg => Stage {
+    need: need(leg, yacht, practice),
+    on_sale: leg.fuel_on_sale,
+    price: leg.fuel_per_litre else rates.fuel_per_litre,
+  })
+
+  Passage { yacht, from: delivery.from, stages, can_price: rates.fuel_can }
+}
 
 // Returns the fewest cans that hold what the tanks can't.
 fn cans_for(litres: Count, yacht: Yacht) -> Count {
@@ -60,69 +69,68 @@ fn cans_for(litres: Count, yacht: Yacht) -> Count {
   max(litres - yacht.tank_litres, 0).ceil_div(yacht.can_litres)
 }
 
-// The leg sets out with all that it needs, in the tanks and the fewest permitted cans, and only
-// what was lacking is bought.
-pub spec fn is_sound(stop: Fuelling, yacht: Yacht) -> Bool {
-  aboard = stop.carried_over + stop.bought
-  aboard >= stop.need.with_reserve
-    and (stop.bought == 0 or aboard == stop.need.with_reserve)
-    and stop.cans <= yacht.max_cans
-    and aboard <= yacht.tank_litres + stop.cans * yacht.can_litres
-    and (stop.cans == 0 or aboard > yacht.tank_litres + (stop.cans - 1) * yacht.can_litres)
-    and stop.left_over == aboard - stop.need.burn
-}
-
 // Returns what's in the tanks and cans after these legs.
 pub spec fn left_after(stops: [Fuelling], yacht: Yacht) -> Int {
   stops.last()?.left_over else yacht.litres_aboard
 }
 
-// Buys at the start of each leg only what that leg lacks.
-pub fn plan(needs: [Need], yacht: Yacht) -> List<Fuelling> {
-  claim fails == needs.any(each => each.with_reserve > capacity(yacht))
-  claim if fails refusal {
-    refusal is :too_much_fuel(leg, needed, room)
-      and leg < needs.size
-      and needed == needs[leg].with_reserve
-      and room == capacity(yacht)
-      and needed > room
+// Refuses a passage that no plan can fuel.
+fn check_range(route: Passage, ahead: [Run]) {
+  require ahead.size == route.stages.size
+
+  Passage { yacht, stages, .. } = route
+  held = i128(yacht.max_cans) * yacht.can_litres + yacht.tank_litres
+  if stages.find_where(stage => stage.need.with_reserve > held) is some(leg) {
+    fail Refusal.too_much_fuel(leg, stages[leg].need.with_reserve, Int(held))
   }
 
-  claim if succeeds {
-    result.size == needs.size and every i, stop in result {
-      stop.need == needs[i]
-        and is_sound(stop, yacht)
-        and stop.carried_over == left_after(result[..i], yacht)
+  for leg, run in ahead {
+    needed = run.need.with_reserve
+    if stages[leg].on_sale {
+      if needed > held {
+        fail Refusal.too_far_between_fuel(leg, run.end - 1, needed, Int(held))
+      }
+    } else if leg == 0 and needed > yacht.litres_aboard {
+      fail Refusal.no_fuel_at_start(route.from, needed, yacht.litres_aboard)
     }
   }
+}
 
-  claim if succeeds and every each in needs { each.with_reserve <= ordinary.leg_litres } {
-    every stop in result {
-      stop.bought <= ordinary.leg_litres and stop.cans <= ordinary.leg_litres
-    }
-  }
+// Buys at each port with fuel what she lacks for the run ahead.
+fn buy(route: Passage, ahead: [Run]) -> List<Fuelling> {
+  require ahead.size == route.stages.size
 
-  // Every litre that the owner had or paid for is either burned or still aboard at the end.
-  claim if succeeds {
-    yacht.litres_aboard + result.sum(stop => stop.bought)
-      == result.sum(stop => stop.need.burn) + left_after(result, yacht)
-  }
-
-  var stops = List<Fuelling>(), carried_over: Count = yacht.litres_aboard
-  for leg, need in needs {
-    if cans_for(need.with_reserve, yacht) > yacht.max_cans {
-      room = yacht.tank_litres + yacht.max_cans * yacht.can_litres
-      fail Refusal.too_much_fuel(leg, need.with_reserve, room)
+  var stops = List<Fuelling>(), carried_over: Count = route.yacht.litres_aboard
+  for leg, stage in route.stages {
+    need = stage.need
+    aboard = if stage.on_sale {
+      max(carried_over, ahead[leg].need.with_reserve)
+    } else {
+      carried_over
     }
 
-    aboard = max(carried_over, need.with_reserve)
     left_over = aboard - need.burn
-    cans = cans_for(aboard, yacht)
+    cans = cans_for(aboard, route.yacht)
     stops.push(Fuelling { need, carried_over, bought: aboard - carried_over, cans, left_over })
     carried_over = left_over
   }
 
   stops
+}
+
+// Buys at each port with fuel only what she lacks to reach the next.
+pub fn plan(route: Passage) -> List<Fuelling> {
+  claim if fails refusal { refusal is :too_large or route.is_short(refusal) }
+
+  // Every litre that the owner had or paid for is either burned or still aboard at the end.
+  claim if succeeds {
+    route.yacht.litres_aboard + result.sum(stop => stop.bought)
+      == result.sum(stop => stop.need.burn) + left_after(result, route.yacht)
+  }
+
+  ahead = runs.by_leg(route)
+  check_range(route, ahead)
+  buy(route, ahead)
 }
 
 // Cans are refilled, so she buys just enough for the leg that uses most.

@@ -57,6 +57,13 @@ type Edit = (Text, Text)
 // This is for an example that has no practice of its own.
 fn practice(fields: Str) -> Edit { (`"rates"`, `"practice": {` + fields + `}, "rates"`) }
 
+// Takes the fuel away from the start of the leg that goes to this port.
+fn no_fuel_before(to: Str) -> Edit {
+  ("\"to\": \"{to}\"", "\"to\": \"{to}\", \"fuel_on_sale\": false")
+}
+
+const no_fuel_at_mossel_bay: Edit = (`"fuel_per_litre": 25`, `"fuel_on_sale": false`)
+
 // Returns the lines of a quote, with one space between their columns.
 fn rows(run: CommandResult) -> List<Text> {
   run.stdout.lines().map(line => line.words().list().join(" "))
@@ -280,5 +287,67 @@ test "a least reserve is bought once, and counts toward a refusal" with scenario
     )
     expect run_edited(knysna, [practice(`"min_reserve_litres": -1`)])
       == stopped(2, `"practice.min_reserve_litres": must be at least 0`)
+  })
+}
+
+test "fuel for a port with none is carried from the one before" with scenarios {
+  with_tool(() => {
+    quoted = run_edited(knysna, [no_fuel_at_mossel_bay])
+    expect fuel_rows(quoted) == ["Cape Town 15 59 50 24 2 1,295.05", "Mossel Bay 24 - 20 4 0 0.00"]
+    expect rows(quoted).has("Fuel cans (2) 600.00")
+    expect rows(quoted).has("Estimated total 16,635.55")
+  })
+}
+
+test "fuel is carried past two ports in a row" with scenarios {
+  with_tool(() => {
+    quoted = run_edited(swakopmund, [
+      no_fuel_before("Spencer Bay"),
+      (`"fuel_per_litre": 24.50`, `"fuel_on_sale": false`),
+    ])
+    expect buy_column(quoted) == "0, 76, -, -, 6"
+    expect rows(quoted).has("Fuel cans (3) 900.00")
+    expect rows(quoted).has("Estimated total 57,800.40")
+  })
+}
+
+test "fuel that isn't on sale can't have a price" with scenarios {
+  with_tool(() => {
+    expect run_edited(knysna, [no_fuel_before("Knysna")])
+      == stopped(2, `"legs[1]": fuel_per_litre can't be given when fuel_on_sale is false`)
+  })
+}
+
+test "a run of legs is refused unless she can carry enough for them all" with scenarios {
+  with_tool(() => {
+    one_can: Edit = (`"max_cans": 2`, `"max_cans": 1`)
+    expect run_edited(knysna, [no_fuel_at_mossel_bay, one_can]) == stopped(
+      1,
+      "refused: legs 1 to 2 need 74 L of fuel with the reserve, "
+        + "but the tanks and permitted cans hold 60 L",
+    )
+
+    larger_tanks: Edit = (`"tank_litres": 40`, `"tank_litres": 54`)
+    quoted = run_edited(knysna, [no_fuel_at_mossel_bay, one_can, larger_tanks])
+    expect rows(quoted).has("Fuel cans (1) 300.00")
+    expect rows(quoted).has("Estimated total 16,335.55")
+  })
+}
+
+test "a first port with no fuel is refused unless enough is aboard" with scenarios {
+  with_tool(() => {
+    expect run_edited(knysna, [no_fuel_before("Mossel Bay")]) == stopped(
+      1,
+      "refused: no fuel is sold at Cape Town, where the yacht needs 60 L but has 15 L",
+    )
+
+    quoted = run_edited(knysna, [
+      no_fuel_before("Mossel Bay"),
+      (`"tank_litres": 40`, `"tank_litres": 60`),
+      (`"litres_aboard": 15`, `"litres_aboard": 60`),
+    ])
+    expect buy_column(quoted) == "-, 14"
+    expect rows(quoted).has("Fuel cans (0) 0.00")
+    expect rows(quoted).has("Estimated total 15,090.50")
   })
 }

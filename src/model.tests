@@ -23,6 +23,7 @@ data Hop {
   weather: Small?,
   fuel_price: Cents?,
   port_fee: Cents,
+  has_no_fuel: Bool,  // unless it has a price
 }
 
 data Sample {
@@ -63,6 +64,7 @@ fn Sample.delivery(self) -> Delivery {
       weather_percent: @hops[i].weather,
       fuel_per_litre: @hops[i].fuel_price.map(cents => Money.units(cents)),
       port_fee: Money.units(@hops[i].port_fee),
+      fuel_on_sale: @hops[i].fuel_price is not none or not @hops[i].has_no_fuel,
     }),
     crew: List.filled_by(if @is_short_handed { 3 } else { 5 }, place => Person {
       name: names[place],
@@ -92,8 +94,82 @@ fn least(is_enough: fn(Int) -> Bool) -> Int {
   n
 }
 
+// An hour under way covers this many ten-thousandths of a mile.
+fn hourly_run(leg: Leg) -> Int {
+  leg.sail_knots.units * (100 - leg.motoring_percent) + leg.motor_knots.units * leg.motoring_percent
+}
+
+data Use { burn: Int, needed: Int }
+
+fn fuel_uses(trip: Delivery) -> List<Use> {
+  Delivery { yacht, practice, .. } = trip
+  trip.legs.map(leg => {
+    // The engine uses share / 100 * rate / 100 litres in each hour's run.
+    used = leg.miles * 10_000 * leg.motoring_percent * yacht.litres_per_hour.units
+    burn = least(n => n * 10_000 * hourly_run(leg) >= used)
+    needed = least(n => {
+      n * 100 >= burn * (100 + practice.reserve_percent) and n - burn >= practice.min_reserve_litres
+    })
+
+    Use { burn, needed }
+  })
+}
+
+fn lasts(litres: Int, legs: [Use]) -> Bool {
+  var left = litres
+  for leg in legs {
+    if left < leg.needed { return false }
+    left -= leg.burn
+  }
+
+  true
+}
+
+fn least_purchases(trip: Delivery) -> List<Int> fails Refusal {
+  legs = fuel_uses(trip)
+  held = trip.yacht.tank_litres + trip.yacht.max_cans * trip.yacht.can_litres
+  for i, leg in legs {
+    if leg.needed > held { fail :too_much_fuel(i, leg.needed, held) }
+  }
+
+  var litres: Int = trip.yacht.litres_aboard, bought = List<Int>()
+  for i, leg in legs {
+    end = least(n => n > i and (n == legs.size or trip.legs[n].fuel_on_sale))
+    bought.push(least(n => lasts(litres + n, legs[i..end])))
+    if bought[i] > 0 and not trip.legs[i].fuel_on_sale {
+      fail :no_fuel_at_start(trip.from, litres + bought[i], litres)
+    }
+
+    litres += bought[i]
+    if litres > held { fail :too_far_between_fuel(i, end - 1, litres, held) }
+    litres -= leg.burn
+  }
+
+  bought
+}
+
+fn fuel_and_cans(trip: Delivery, bought: [Int]) -> Money {
+  Delivery { yacht, rates, .. } = trip
+  var cost: Money = 0, litres: Int = yacht.litres_aboard, cans = 0
+  for i, leg in fuel_uses(trip) {
+    for _ in 0..bought[i] {
+      if litres == yacht.tank_litres + cans * yacht.can_litres {
+        cans += 1
+        cost += rates.fuel_can
+      }
+
+      litres += 1
+      cost += trip.legs[i].fuel_per_litre else rates.fuel_per_litre
+    }
+
+    litres -= leg.burn
+  }
+
+  cost
+}
+
 fn modeled(trip: Delivery) -> Outcome {
-  Delivery { yacht, rates, practice, .. } = trip
+  Delivery { rates, practice, .. } = trip
   for i, leg in trip.legs {
     if practice.crew_rules.all(rule => leg.miles < rule.from_miles) {
       return :refused(:no_crew_rule(i, leg.miles))
@@ -108,13 +184,11 @@ fn modeled(trip: Delivery) -> Outcome {
     return :refused(:too_few_crew(leg, sizes[leg], trip.crew.size))
   }
 
-  var hour: Int = practice.start_hour, litres: Int = yacht.litres_aboard, cans = 0
-  var expenses: Money = trip.port_fee, bought = List<Int>(), worked = Set<(Int, Int)>()
+  bought = least_purchases(trip) catch refusal { return :refused(refusal) }
+  var hour: Int = practice.start_hour
+  var expenses: Money = trip.port_fee + fuel_and_cans(trip, bought), worked = Set<(Int, Int)>()
   for i, leg in trip.legs {
-    // An hour under way covers this many ten-thousandths of a mile.
-    share = leg.motoring_percent
-    run = leg.sail_knots.units * (100 - share) + leg.motor_knots.units * share
-    at_sea = least(hours => hours * run >= leg.miles * 10_000)
+    at_sea = least(hours => hours * hourly_run(leg) >= leg.miles * 10_000)
     weather =
       least(hours => hours * 100 >= at_sea * (leg.weather_percent else practice.weather_percent))
     for place, person in trip.crew {
@@ -131,27 +205,6 @@ fn modeled(trip: Delivery) -> Outcome {
     }
 
     hour += leg.port_hours + at_sea + weather
-
-    // The engine uses share / 100 * rate / 100 litres in each hour's run.
-    burn = least(n => n * 10_000 * run >= leg.miles * 10_000 * share * yacht.litres_per_hour.units)
-    needed = least(n => {
-      n * 100 >= burn * (100 + practice.reserve_percent) and n - burn >= practice.min_reserve_litres
-    })
-
-    bought.push(0)
-    while litres < needed {
-      if litres == yacht.tank_litres + cans * yacht.can_litres {
-        if cans == yacht.max_cans { return :refused(:too_much_fuel(i, needed, litres)) }
-        cans += 1
-        expenses += rates.fuel_can
-      }
-
-      litres += 1
-      bought[i] += 1
-      expenses += leg.fuel_per_litre else rates.fuel_per_litre
-    }
-
-    litres -= burn
     expenses += leg.port_fee
   }
 

@@ -19,6 +19,7 @@ pub spec fn are_legs_alike(a: Leg, b: Leg) -> Bool {
     and a.weather_percent == b.weather_percent
     and a.fuel_per_litre == b.fuel_per_litre
     and a.port_fee == b.port_fee
+    and a.fuel_on_sale == b.fuel_on_sale
 }
 
 // The two deliveries differ only in speeds that aren't used.

@@ -27,6 +27,7 @@ pub data LegPlan {
   timing: Timing,
   crew_required: Positive,
   crew_aboard: Count,
+  fuel_on_sale: Bool,  // at `from`
   fuel: Fuelling,
   fuel_cost: Price,
 }
@@ -157,6 +158,7 @@ fn plan_legs(
         and leg.miles == delivery.legs[i].miles
         and leg.timing == timings[i]
         and crew.is_required(leg.crew_required, leg.miles, delivery.practice.crew_rules)
+        and leg.fuel_on_sale == delivery.legs[i].fuel_on_sale
         and leg.fuel == stops[i]
         and leg.crew_aboard == members.count(member => member.stint.sails(i))
         and leg.fuel_cost
@@ -178,6 +180,7 @@ fn plan_legs(
       timing: timings[i],
       crew_required: crew_required[i],
       crew_aboard: members.count(member => member.stint.sails(i)),
+      fuel_on_sale: leg.fuel_on_sale,
       fuel: stops[i],
       fuel_cost: cost_of(stops[i].bought, leg.fuel_per_litre else delivery.rates.fuel_per_litre),
     })
@@ -250,8 +253,7 @@ pub fn price(delivery: Delivery) -> Quote fails Refusal {
   Delivery { yacht, rates, practice, .. } = delivery
   timings = schedule.plan(delivery.legs, practice)
   stints = crew.plan(delivery.legs, timings, delivery.crew, practice.crew_rules)
-  needs = delivery.legs.map(leg => fuel.need(leg, yacht, practice))
-  stops = fuel.plan(needs, yacht)
+  stops = fuel.plan(fuel.passage_of(delivery))
 
   members = engage_crew(delivery, stints)
   legs = plan_legs(delivery, timings, stops, members)

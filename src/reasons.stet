@@ -3,6 +3,7 @@ import ./crew
 import ./delivery { Delivery }
 import ./fuel
 import ./ordinary
+import ./passage
 import ./refusal { Refusal }
 
 // This is the last leg that needs whoever has this place on the crew list.
@@ -35,8 +36,10 @@ pub spec fn is_true(refusal: Refusal, delivery: Delivery) -> Bool {
       }
     :too_much_fuel(leg, needed, capacity) => leg < legs.size
       and needed == fuel.litres_needed(legs[leg], yacht, practice)
-      and capacity == fuel.capacity(yacht)
+      and capacity == passage.capacity(yacht)
       and needed > capacity
+    :too_far_between_fuel(_, _, _, _) | :no_fuel_at_start(_, _, _) =>
+      fuel.passage_of(delivery) returns route and route.is_short(refusal)
     :too_large => not ordinary.is_delivery(delivery)
   }
 }
@@ -47,7 +50,7 @@ pub spec fn is_workable(delivery: Delivery) -> Bool {
   crew.are_distinct(delivery.crew) and every i, leg in legs {
     crew.is_covered(leg.miles, practice.crew_rules)
       and not crew.is_needed(delivery.crew.size, leg, practice.crew_rules)
-      and fuel.litres_needed(leg, yacht, practice) <= fuel.capacity(yacht)
+      and fuel.litres_needed(leg, yacht, practice) <= passage.capacity(yacht)
       and every place, person in delivery.crew {
         if leaves_after(delivery, place, i) { person.fares_home.has(leg.to) }
       }

@@ -7,6 +7,8 @@ pub type Refusal =
   | listed_twice(name: Text)
   | no_fare_home(name: Text, from: Text)
   | too_much_fuel(leg: Size, needed: Int, capacity: Int)  // in litres
+  | too_far_between_fuel(first_leg: Size, last_leg: Size, needed: Int, capacity: Int)
+  | no_fuel_at_start(port: Text, needed: Int, aboard: Int)
   | too_large  // A time, a volume or a price doesn't fit in 64 bits.
 
 pub Refusal is Shown {
@@ -22,6 +24,12 @@ pub Refusal is Shown {
         "leg {leg + 1} needs {needed} L of fuel with its reserve, "
           + "but the tanks and permitted cans hold {capacity} L"
       }
+      :too_far_between_fuel(first_leg, last_leg, needed, capacity) => {
+        "legs {first_leg + 1} to {last_leg + 1} need {needed} L of fuel with the reserve, "
+          + "but the tanks and permitted cans hold {capacity} L"
+      }
+      :no_fuel_at_start(port, needed, aboard) =>
+        "no fuel is sold at {port}, where the yacht needs {needed} L but has {aboard} L"
       :too_large => "the figures are too large to work with"
     }
   }

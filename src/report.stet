@@ -34,7 +34,7 @@ fn fuel_table(quote: Quote) -> Text {
     rows.push([
       leg.from,
       leg.fuel.carried_over.with_commas(),
-      leg.fuel.bought.with_commas(),
+      if leg.fuel_on_sale { leg.fuel.bought.with_commas() } else { "-" },
       leg.fuel.need.burn.with_commas(),
       leg.fuel.left_over.with_commas(),
       leg.fuel.cans.with_commas(),

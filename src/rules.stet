@@ -2,6 +2,7 @@
 import ./crew
 import ./delivery { Delivery }
 import ./fuel
+import ./passage
 import ./quote { Quote }
 import ./schedule
 
@@ -22,7 +23,9 @@ pub spec fn repeats_what_was_entered(delivery: Delivery, quote: Quote) -> Bool {
     and quote.legs[0].from == delivery.from
     and every i in 1..quote.legs.size { quote.legs[i].from == quote.legs[i - 1].to }
     and every i, leg in delivery.legs {
-      quote.legs[i].to == leg.to and quote.legs[i].miles == leg.miles
+      quote.legs[i].to == leg.to
+        and quote.legs[i].miles == leg.miles
+        and quote.legs[i].fuel_on_sale == leg.fuel_on_sale
     }
     and every place, member in quote.crew { member.day_rate == delivery.crew[place].day_rate }
 }
@@ -144,7 +147,7 @@ pub spec fn fuel_fits_and_lasts(delivery: Delivery, quote: Quote) -> Bool {
   every leg in quote.legs {
     leg.fuel.need.with_reserve
         <= leg.fuel.carried_over + leg.fuel.bought
-        <= fuel.capacity(delivery.yacht)
+        <= passage.capacity(delivery.yacht)
       and leg.fuel.cans <= quote.cans <= delivery.yacht.max_cans
   }
 }

@@ -1,0 +1,86 @@
+// What the fuel is planned from, and what any plan for it has to do. All volumes are in whole
+// litres.
+import ./amounts { Count, Price }
+import ./delivery { Name, Yacht }
+import ./refusal { Refusal }
+
+// What a leg should burn, and what it has to set out with, which includes the reserve.
+pub data Need { burn: Count, with_reserve: Count } where burn <= with_reserve
+
+// A leg, and the fuel at the port where it starts.
+pub data Stage { need: Need, on_sale: Bool, price: Price }
+
+pub data Passage { yacht: Yacht, from: Name, stages: List<Stage>, can_price: Price }
+
+// Any way of fuelling a passage: the litres that each leg starts with, and the cans that are
+// bought.
+pub spec data Plan { aboard: List<Int>, cans: Int }
+
+pub spec fn room(yacht: Yacht, cans: Int) -> Int { yacht.tank_litres + cans * yacht.can_litres }
+pub spec fn capacity(yacht: Yacht) -> Int { room(yacht, yacht.max_cans) }
+
+// What's aboard before any fuel is bought for this leg.
+pub spec fn Passage.carried(self, aboard: [Int], leg: Int) -> Int {
+  if 0 < leg <= min(@stages.size, aboard.size) {
+    aboard[leg - 1] - @stages[leg - 1].need.burn
+  } else {
+    @yacht.litres_aboard
+  }
+}
+
+pub spec fn Passage.bought(self, aboard: [Int], leg: Int) -> Int {
+  if 0 <= leg < aboard.size { aboard[leg] - @carried(aboard, leg) } else { 0 }
+}
+
+// No fuel is bought where none is sold, and every leg starts with its burn and reserve, within the
+// tanks and permitted cans.
+pub spec fn Passage.allows(self, plan: Plan) -> Bool {
+  plan.aboard.size == @stages.size
+    and 0 <= plan.cans <= @yacht.max_cans
+    and every leg, stage in @stages {
+      stage.need.with_reserve <= plan.aboard[leg] <= room(@yacht, plan.cans)
+        and @bought(plan.aboard, leg) >= 0
+        and (stage.on_sale or @bought(plan.aboard, leg) == 0)
+    }
+}
+
+// The least that she can set out with, if each leg in `first..end` is to start with its burn and
+// reserve and nothing is bought on the way.
+pub spec fn Passage.litres_for(self, first: Int, end: Int) -> Int {
+  decreases end - first
+  claim result >= 0
+
+  if not (0 <= first < end <= @stages.size) { return 0 }
+  need = @stages[first].need
+  max(need.with_reserve, need.burn + @litres_for(first + 1, end))
+}
+
+// The legs in `first..end` go just as far as the next port with fuel, or the end.
+pub spec fn Passage.is_run(self, first: Int, end: Int) -> Bool {
+  0 <= first < end <= @stages.size
+    and (end == @stages.size or @stages[end].on_sale)
+    and every leg in first + 1..end { not @stages[leg].on_sale }
+}
+
+// The refusal is one for want of fuel, and what it says is so.
+pub spec fn Passage.is_short(self, refusal: Refusal) -> Bool {
+  match refusal {
+    :too_much_fuel(leg, needed, held) => leg < @stages.size
+      and needed == @stages[leg].need.with_reserve
+      and held == capacity(@yacht)
+      and needed > held
+    :too_far_between_fuel(first, last, needed, held) => first < last
+      and @is_run(first, last + 1)
+      and @stages[first].on_sale
+      and needed == @litres_for(first, last + 1)
+      and held == capacity(@yacht)
+      and needed > held
+    :no_fuel_at_start(port, needed, aboard) => port == @from
+      and aboard == @yacht.litres_aboard
+      and needed > aboard
+      and any end in 1..=@stages.size {
+        @is_run(0, end) and not @stages[0].on_sale and needed == @litres_for(0, end)
+      }
+    else => false
+  }
+}
