@@ -22,7 +22,7 @@ read, and 3 if the quote can't be written.
 | `legs` | For each: `to`, nautical `miles`, `sail_knots`, `motor_knots`, `motoring_percent` of the time under way, [`port_hours` before leaving: 0], [`port_fee` on arrival: 0], [`fuel_on_sale` where it starts: true], and its own [`weather_percent`] or [`fuel_per_litre`] |
 | `crew` | The skipper and then her hands, each with `name`, `day_rate` and [`fares_home`] by port |
 | `rates` | `fuel_per_litre`, `fuel_can`, `provisions_per_day` for one person, [`currency`: "ZAR"] |
-| [`practice`] | [`start_hour`: 8], [`weather_percent`: 20], [`reserve_percent` of fuel: 20], [`min_reserve_litres`: 0], and [`crew_rules`], a list of `{"from_miles": 200, "crew": 3}`. The usual crew is 2, then 3 from 200 miles and 4 from 1,000. Her list replaces all of that, and the delivery is refused if a leg is shorter than every rule's `from_miles`. To sail alone, she gives a rule with a `crew` of 1 |
+| [`practice`] | [`start_hour`: 8], [`weather_percent`: 20], [`reserve_percent` of fuel: 20], [`min_reserve_litres`: 0], [`cheapest_fuel`: false], and [`crew_rules`], a list of `{"from_miles": 200, "crew": 3}`. The usual crew is 2, then 3 from 200 miles and 4 from 1,000. Her list replaces all of that, and the delivery is refused if a leg is shorter than every rule's `from_miles`. To sail alone, she gives a rule with a `crew` of 1 |
 
 Prices, knots and `litres_per_hour` can have two decimal places, and other numbers are whole. Both
 speeds must be given, but one that isn't used may be 0: `sail_knots` when `motoring_percent` is 100,
@@ -32,6 +32,10 @@ At each port with fuel she buys the least that lets every leg, as far as the nex
 end, start with its burn and its reserve. The delivery is refused if she can't carry that much, or if
 the first port has no fuel and too little is aboard. A leg whose `fuel_on_sale` is false can't have a
 `fuel_per_litre`, and shows `-` under Buy.
+
+With `cheapest_fuel`, she buys so that fuel and cans together cost the least possible. Among equally
+cheap plans she takes the one with the fewest cans, then the one that buys least at the first port,
+then least at the second, and so on. That choice never decides whether there's enough fuel.
 
 Each leg's reserve is `reserve_percent` of its burn or `min_reserve_litres`, whichever is more, even
 on a leg with no motoring. A reserve isn't burned, so the reserves of several legs don't add up.

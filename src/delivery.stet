@@ -79,6 +79,7 @@ pub data Practice {
   weather_percent: Count = 20,    // of the time under way
   reserve_percent: Count = 20,    // of the fuel that a leg should burn
   min_reserve_litres: Count = 0,  // for any leg whose percentage comes to less
+  cheapest_fuel: Bool = false,    // whether to buy ahead where that costs less
   crew_rules: List<CrewRule> = [  // in any order
     CrewRule { from_miles: 0, crew: 2 },
     CrewRule { from_miles: 200, crew: 3 },

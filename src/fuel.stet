@@ -60,6 +60,11 @@ pub fn passage_of(delivery: Delivery) -> Passage {
   Passage { yacht, from: delivery.from, stages, can_price: rates.fuel_can }
 }
 
+// The owner may permit any number of cans, so this needn't fit in an Int.
+fn room_with(cans: Count, yacht: Yacht) -> i128 {
+  i128(cans) * yacht.can_litres + yacht.tank_litres
+}
+
 // Returns the fewest cans that hold what the tanks can't.
 fn cans_for(litres: Count, yacht: Yacht) -> Count {
   claim litres <= yacht.tank_litres + result * yacht.can_litres
@@ -79,7 +84,7 @@ fn check_range(route: Passage, ahead: [Run]) {
   require ahead.size == route.stages.size
 
   Passage { yacht, stages, .. } = route
-  held = i128(yacht.max_cans) * yacht.can_litres + yacht.tank_litres
+  held = room_with(yacht.max_cans, yacht)
   if stages.find_where(stage => stage.need.with_reserve > held) is some(leg) {
     fail Refusal.too_much_fuel(leg, stages[leg].need.with_reserve, Int(held))
   }
@@ -96,15 +101,16 @@ fn check_range(route: Passage, ahead: [Run]) {
   }
 }
 
-// Buys at each port with fuel what she lacks for the run ahead.
-fn buy(route: Passage, ahead: [Run]) -> List<Fuelling> {
+// Buys at each port with fuel what she lacks for the run ahead, as far as these cans leave room.
+pub fn buy(route: Passage, ahead: [Run], can_count: Count) -> List<Fuelling> {
   require ahead.size == route.stages.size
 
+  held = room_with(can_count, route.yacht)
   var stops = List<Fuelling>(), carried_over: Count = route.yacht.litres_aboard
   for leg, stage in route.stages {
     need = stage.need
     aboard = if stage.on_sale {
-      max(carried_over, ahead[leg].need.with_reserve)
+      max(carried_over, Int(min(i128(ahead[leg].need.with_reserve), held)))
     } else {
       carried_over
     }
@@ -128,9 +134,9 @@ pub fn plan(route: Passage) -> List<Fuelling> {
       == result.sum(stop => stop.need.burn) + left_after(result, route.yacht)
   }
 
-  ahead = runs.by_leg(route)
+  ahead = runs.by_leg(route, :any_fuel)
   check_range(route, ahead)
-  buy(route, ahead)
+  buy(route, ahead, route.yacht.max_cans)
 }
 
 // Cans are refilled, so she buys just enough for the leg that uses most.

@@ -351,3 +351,47 @@ test "a first port with no fuel is refused unless enough is aboard" with scenari
     expect rows(quoted).has("Estimated total 15,090.50")
   })
 }
+
+test "the cheapest plan buys another can only if it pays for itself" with scenarios {
+  with_tool(() => {
+    cheapest = practice(`"cheapest_fuel": true`)
+    expect run_edited(knysna, [cheapest]) == CommandResult { stdout: knysna_quote.utf8_lossy() }
+
+    dearer: Edit = (`"fuel_per_litre": 25`, `"fuel_per_litre": 45`)
+    saving = run_edited(knysna, [cheapest, dearer])
+    expect buy_column(saving) == "59, 0"
+    expect rows(saving).has("Fuel cans (2) 600.00")
+    expect rows(saving).has("Estimated total 16,635.55")
+
+    tied = run_edited(knysna, [cheapest, dearer, (`"fuel_can": 300`, `"fuel_can": 322.70`)])
+    expect buy_column(tied) == "45, 14"
+    expect rows(tied).has("Fuel cans (1) 322.70")
+    expect rows(tied).has("Estimated total 16,680.95")
+  })
+}
+
+test "among ports with the same price, she buys as late as she can" with scenarios {
+  with_tool(() => {
+    quoted = run_edited(swakopmund, [practice(`"cheapest_fuel": true`)])
+    expect buy_column(quoted) == "0, 57, 19, 0, 6"
+    expect rows(quoted).has("Fuel cans (3) 900.00")
+    expect rows(quoted).has("Estimated total 57,800.40")
+  })
+}
+
+test "she fills up before a dear port, and the three settings work together" with scenarios {
+  with_tool(() => {
+    cheapest: Edit = (`"start_hour"`, `"cheapest_fuel": true, "start_hour"`)
+    alone = run_edited(grenada, [cheapest])
+    expect buy_column(alone) == "0, 364, 52, 127, 0"
+    expect rows(alone).has("Fuel 13,170.40")
+    expect rows(alone).has("Fuel cans (8) 2,720.00")
+    expect rows(alone).has("Estimated total 378,230.40")
+
+    reserve: Edit = (`"start_hour"`, `"min_reserve_litres": 60, "start_hour"`)
+    together = run_edited(grenada, [cheapest, reserve, no_fuel_before("Grenada")])
+    expect buy_column(together) == "0, 364, 52, 147, -"
+    expect fuel_rows(together)[4] == "Tobago 65 - 5 60 0 0.00"
+    expect rows(together).has("Estimated total 378,706.40")
+  })
+}

@@ -37,6 +37,7 @@ data Sample {
   aboard: Small,
   max_cans: Few,
   is_short_handed: Bool,
+  cheapest_fuel: Bool,
 }
 
 const names: List<Text> = ["Thandi", "Pieter", "Aisha", "Sipho", "Johan"]
@@ -79,6 +80,7 @@ fn Sample.delivery(self) -> Delivery {
       weather_percent: @weather,
       reserve_percent: @reserve,
       min_reserve_litres: @min_reserve else 0,
+      cheapest_fuel: @cheapest_fuel,
       crew_rules: @rules.map(((from_miles, hands)) => CrewRule { from_miles, crew: hands + 1 }),
     },
   }
@@ -148,6 +150,52 @@ fn least_purchases(trip: Delivery) -> List<Int> fails Refusal {
   bought
 }
 
+// Returns the least that the rest of the passage can cost in cents, by leg and then by the litres
+// aboard. It's none if she can't finish from there.
+fn costs_to_finish(trip: Delivery, legs: [Use], room: Int) -> List<List<Int?>> {
+  var costs: List<List<Int?>> = List.filled(legs.size + 1, List.filled(room + 1, some(0)))
+  for i, leg in reverse legs {
+    price = (trip.legs[i].fuel_per_litre else trip.rates.fuel_per_litre).units
+    for litres in reverse 0..room + 1 {
+      var choices = List<Int>()
+      if litres >= leg.needed and costs[i + 1][litres - leg.burn] is some(rest) {
+        choices.push(rest)
+      }
+
+      if trip.legs[i].fuel_on_sale and litres < room and costs[i][litres + 1] is some(rest) {
+        choices.push(price + rest)
+      }
+
+      costs[i][litres] = choices.min()
+    }
+  }
+
+  costs
+}
+
+// Tries each number of cans, and casts off from each port as soon as that costs no more.
+fn cheapest_purchases(trip: Delivery) -> List<Int> {
+  yacht = trip.yacht
+  legs = fuel_uses(trip)
+  var plans = List<(Int, Int, List<Int>)>()
+  for cans in 0..=yacht.max_cans {
+    costs = costs_to_finish(trip, legs, yacht.tank_litres + cans * yacht.can_litres)
+    cost = costs[0][yacht.litres_aboard] else continue
+    var litres: Int = yacht.litres_aboard, bought = List<Int>()
+    for i, leg in legs {
+      bought.push(least(n => {
+        litres + n >= leg.needed and costs[i + 1][litres + n - leg.burn] == costs[i][litres + n]
+      }))
+
+      litres += bought[i] - leg.burn
+    }
+
+    plans.push((cost + cans * trip.rates.fuel_can.units, cans, bought))
+  }
+
+  (plans.min() else panic("the passage wasn't refused")).2
+}
+
 fn fuel_and_cans(trip: Delivery, bought: [Int]) -> Money {
   Delivery { yacht, rates, .. } = trip
   var cost: Money = 0, litres: Int = yacht.litres_aboard, cans = 0
@@ -184,7 +232,8 @@ fn modeled(trip: Delivery) -> Outcome {
     return :refused(:too_few_crew(leg, sizes[leg], trip.crew.size))
   }
 
-  bought = least_purchases(trip) catch refusal { return :refused(refusal) }
+  var bought = least_purchases(trip) catch refusal { return :refused(refusal) }
+  if practice.cheapest_fuel { bought = cheapest_purchases(trip) }
   var hour: Int = practice.start_hour
   var expenses: Money = trip.port_fee + fuel_and_cans(trip, bought), worked = Set<(Int, Int)>()
   for i, leg in trip.legs {
@@ -246,4 +295,16 @@ test "a speed that isn't used changes nothing, even if it's 0 or huge" (sample: 
 
     expect quoted(trip) == expected
   }
+}
+
+test "the fuel settings don't change the fixed fee" (sample: Sample) {
+  var trip = sample.delivery()
+  trip.practice.crew_rules = [CrewRule { from_miles: 0, crew: 2 }]
+  trip.yacht.max_cans = Int.max_value()
+  trip.legs[0].fuel_on_sale = true
+  fee = quote.price(trip).fixed_fee
+
+  trip.practice = Practice { ..trip.practice, min_reserve_litres: 0, cheapest_fuel: false }
+  for edit leg in trip.legs { leg.fuel_on_sale = true }
+  expect quote.price(trip).fixed_fee == fee
 }

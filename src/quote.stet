@@ -1,5 +1,6 @@
 // The library's entry point: `price` turns a Delivery into a Quote.
 import ./amounts { Count, Positive, Price, cost_of, total_of }
+import ./cheapest
 import ./crew { Stint }
 import ./delivery { Delivery, Name }
 import ./fuel { Fuelling }
@@ -253,7 +254,8 @@ pub fn price(delivery: Delivery) -> Quote fails Refusal {
   Delivery { yacht, rates, practice, .. } = delivery
   timings = schedule.plan(delivery.legs, practice)
   stints = crew.plan(delivery.legs, timings, delivery.crew, practice.crew_rules)
-  stops = fuel.plan(fuel.passage_of(delivery))
+  route = fuel.passage_of(delivery)
+  stops = if practice.cheapest_fuel { cheapest.plan(route) } else { fuel.plan(route) }
 
   members = engage_crew(delivery, stints)
   legs = plan_legs(delivery, timings, stops, members)

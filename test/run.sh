@@ -18,6 +18,19 @@ delivery() {
   }'
 }
 
+# Rewrites such a delivery for the cheapest fuel, with any number of 1-litre cans at $1 each. Every
+# second port has no fuel, and each of the others charges a cent more than the last, from 1.00.
+with_rising_prices() {
+  sed -e 's/"litres_per_hour"/"max_cans": 9223372036854775807, "can_litres": 1, &/' \
+    -e 's/"start_hour"/"cheapest_fuel": true, "min_reserve_litres": 10, &/' \
+    -e "s/\"fuel_can\": 0/\"fuel_can\": $1/" |
+    awk 'BEGIN { RS = "}" } { printf "%s", $0 } /"miles"/ {
+      if (leg % 2) printf ", \"fuel_on_sale\": false"
+      else printf ", \"fuel_per_litre\": %.2f", 1 + leg / 200
+      leg++
+    } $0 != "\n" { printf "}" }'
+}
+
 expect_exit() {
   code=0
   "$PROGRAM" delivery.json > out 2> err || code=$?
@@ -34,6 +47,24 @@ expect_exit 0
 expect_line out '^Total fixed fee +250,000\.00$'
 expect_line out '^  Fuel +600,002\.00$'
 expect_line out '^Estimated total +900,005\.00$'
+
+# With room for it, in the tanks or in free cans, all of the fuel is bought at the first port.
+delivery 100000 1000000000 | with_rising_prices 0 > delivery.json
+expect_exit 0
+expect_line out '^  Fuel +600,010\.00$'
+expect_line out '^  Fuel cans \(0\) '
+
+delivery 100000 8 | with_rising_prices 0 > delivery.json
+expect_exit 0
+expect_line out '^  Fuel +600,010\.00$'
+expect_line out '^  Fuel cans \(600002\) '
+expect_line out '^Total fixed fee +250,000\.00$'
+
+# No can saves as much as 500.00, so she has just enough for two legs and the reserve.
+delivery 100000 8 | with_rising_prices 500 > delivery.json
+expect_exit 0
+expect_line out '^  Fuel +150,597,010\.00$'
+expect_line out '^  Fuel cans \(14\) '
 
 delivery 1 7 > delivery.json
 expect_exit 1
