@@ -1,6 +1,7 @@
 // Finds the plan whose fuel and cans together cost least.
 import ./amounts { Count }
 import ./fuel { Fuelling }
+import ./ordinary
 import ./passage { Passage }
 import ./refusal { Refusal }
 import ./runs { Run }
@@ -9,9 +10,14 @@ import ./runs { Run }
 // that a plan which she won't choose doesn't make the delivery too large.
 fn cost_with(route: Passage, ahead: [Run], cans: Count) -> i128 {
   require ahead.size == route.stages.size
+  proved require fuel.can_buy(route, ahead, cans)
+  claim succeeds or (fails :too_large and not ordinary.is_route(route))
 
   var cost = i128(cans) * route.can_price.units
   for leg, stop in fuel.buy(route, ahead, cans) {
+    invariant cost >= 0
+    invariant if ordinary.is_route(route) { cost <= (leg + 1) * (1 << 100) }
+
     spent = i128(stop.bought) * route.stages[leg].price.units
     cost = cost.checked_add(spent) else fail Refusal.too_large
   }
@@ -23,12 +29,18 @@ fn cost_with(route: Passage, ahead: [Run], cans: Count) -> i128 {
 // doesn't pay for itself.
 fn best_cans(route: Passage, ahead: [Run], fewest: Count) -> Count {
   require ahead.size == route.stages.size
+  proved require runs.are_of(ahead, route, :as_cheap) and route.is_in_range(fewest)
+  claim succeeds or (fails :too_large and not ordinary.is_route(route))
+  claim if succeeds { route.is_in_range(result) }
 
   var low: Count = fewest, high: Count = route.yacht.max_cans
   while low < high {
     decreases high - low
+    invariant fewest <= low <= high <= route.yacht.max_cans and route.is_in_range(low)
 
     middle = low + (high - low) / 2
+    proof fuel.more_cans_hold_more(route.yacht, low, middle)
+    proof fuel.more_cans_hold_more(route.yacht, low, middle + 1)
     if cost_with(route, ahead, middle + 1) < cost_with(route, ahead, middle) {
       low = middle + 1
     } else {
@@ -42,8 +54,16 @@ fn best_cans(route: Passage, ahead: [Run], fewest: Count) -> Count {
 // Buys at each port with fuel what she lacks to reach the next that's as cheap, or as much of that
 // as there's room for.
 pub fn plan(route: Passage) -> List<Fuelling> {
+  claim if fails refusal { fuel.is_fair(refusal, route) }
+  claim if succeeds { fuel.is_fit(result, fuel.cans_to_buy(result), route) }
+
   // The plain plan decides whether there's enough fuel, and no plan uses fewer cans.
-  fewest = fuel.cans_to_buy(fuel.plan(route))
+  plain = fuel.plan(route)
+  fewest = fuel.cans_to_buy(plain)
+  proof passage.plan_is_in_range(route, fuel.plan_of(plain, fewest))
   ahead = runs.by_leg(route, :as_cheap)
-  fuel.buy(route, ahead, best_cans(route, ahead, fewest))
+  cans = best_cans(route, ahead, fewest)
+  stops = fuel.buy(route, ahead, cans)
+  proof fuel.purchases_are_fit(route, ahead, cans, stops, fuel.cans_to_buy(stops))
+  stops
 }

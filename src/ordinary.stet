@@ -2,6 +2,7 @@
 // too large. They aren't limits: a delivery beyond them is still priced if its arithmetic fits.
 import ./amounts { Price }
 import ./delivery { Delivery, Leg, Practice, Yacht }
+import ./passage { Passage }
 
 pub spec fn is_price(price: Price) -> Bool { price <= 1_000_000 }
 
@@ -42,6 +43,13 @@ pub spec fn is_delivery(delivery: Delivery) -> Bool {
 pub const leg_hours = 130_000      // 30,000 at sea, three times that for weather and 10,000 in port
 pub const leg_litres = 12_000_000  // 100 for each hour at sea, and three times that in reserve
 pub const days = 6_000_000         // for 1,000 such legs
+pub const passage_litres = 1000 * leg_litres
+
+pub spec fn is_route(route: Passage) -> Bool {
+  route.stages.size <= 1000 and is_price(route.can_price) and every stage in route.stages {
+    stage.need.with_reserve <= leg_litres and is_price(stage.price)
+  }
+}
 
 // The fee and each of the five expenses come to at most this many cents, so their total fits.
 pub const subtotal = Int.max_value() / 6

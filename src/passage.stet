@@ -1,5 +1,8 @@
 // What the fuel is planned from, and what any plan for it has to do. All volumes are in whole
 // litres.
+
+part proofs/passage
+
 import ./amounts { Count, Price }
 import ./delivery { Name, Yacht }
 import ./refusal { Refusal }
@@ -32,6 +35,20 @@ pub spec fn Passage.bought(self, aboard: [Int], leg: Int) -> Int {
   if 0 <= leg < aboard.size { aboard[leg] - @carried(aboard, leg) } else { 0 }
 }
 
+// The litres that the legs before `end` burn.
+pub spec fn Passage.burned(self, end: Int) -> Int {
+  if 0 < end <= @stages.size { @burned(end - 1) + @stages[end - 1].need.burn } else { 0 }
+}
+
+// The owner's litres, and all that are bought for the legs before `end`.
+pub spec fn Passage.supplied(self, aboard: [Int], end: Int) -> Int {
+  claim if 0 <= end <= min(@stages.size, aboard.size) {
+    result == @burned(end) + @carried(aboard, end)
+  }
+
+  if end > 0 { @supplied(aboard, end - 1) + @bought(aboard, end - 1) } else { @yacht.litres_aboard }
+}
+
 // No fuel is bought where none is sold, and every leg starts with its burn and reserve, within the
 // tanks and permitted cans.
 pub spec fn Passage.allows(self, plan: Plan) -> Bool {
@@ -42,6 +59,21 @@ pub spec fn Passage.allows(self, plan: Plan) -> Bool {
         and @bought(plan.aboard, leg) >= 0
         and (stage.on_sale or @bought(plan.aboard, leg) == 0)
     }
+}
+
+pub spec fn Passage.has_plan(self) -> Bool {
+  opaque
+  any plan: Plan { @allows(plan) }
+}
+
+// No plan gets there on fewer litres.
+pub spec fn Passage.is_thrifty(self, plan: Plan) -> Bool {
+  opaque
+  every other: Plan {
+    if @allows(other) {
+      @supplied(plan.aboard, @stages.size) <= @supplied(other.aboard, @stages.size)
+    }
+  }
 }
 
 // The least that she can set out with, if each leg in `first..end` is to start with its burn and
@@ -60,6 +92,22 @@ pub spec fn Passage.is_run(self, first: Int, end: Int) -> Bool {
   0 <= first < end <= @stages.size
     and (end == @stages.size or @stages[end].on_sale)
     and every leg in first + 1..end { not @stages[leg].on_sale }
+}
+
+// The least that any plan starts this leg with.
+pub spec fn Passage.least(self, leg: Int) -> Int {
+  decreases @stages.size - leg
+
+  Stage { need, .. } = @stages.get(leg) else return 0
+  is_fuel_next = leg + 1 == @stages.size or @stages[leg + 1].on_sale
+  if is_fuel_next { need.with_reserve } else { max(need.with_reserve, need.burn + @least(leg + 1)) }
+}
+
+// With these cans, every leg can start with its least.
+pub spec fn Passage.is_in_range(self, cans: Int) -> Bool {
+  0 <= cans <= @yacht.max_cans
+    and (@stages.is_empty() or @stages[0].on_sale or @least(0) <= @yacht.litres_aboard)
+    and every leg in 0..@stages.size { @least(leg) <= room(@yacht, cans) }
 }
 
 // The refusal is one for want of fuel, and what it says is so.

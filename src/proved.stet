@@ -4,6 +4,7 @@ import ./crew
 import ./delivery { Delivery, Leg }
 import ./fuel
 import ./ordinary
+import ./passage { Passage }
 import ./quote { Quote }
 import ./reasons
 import ./rules
@@ -35,7 +36,9 @@ pub proof fn unused_speeds_change_no_quote(a: Delivery, b: Delivery) {
 
   if quote.price(a) returns first and quote.price(b) returns second {
     same_hours(a, b, first, second, a.legs.size)
-    same_fuel(a, b, first, second, a.legs.size)
+    same_passage(a, b, fuel.passage_of(a), fuel.passage_of(b))
+    prove first.legs.map(leg => leg.fuel) == second.legs.map(leg => leg.fuel)
+    prove every i, leg in first.legs { leg.fuel == second.legs[i].fuel }
     same_crew(a, b, first, second)
     prove every i, leg in first.legs { leg == second.legs[i] }
     prove a.legs.map(leg => leg.port_fee) == b.legs.map(leg => leg.port_fee)
@@ -50,6 +53,10 @@ pub proof fn unused_speeds_cause_no_refusal(a: Delivery, b: Delivery) {
     prove ordinary.is_delivery(b)
     prove every i, leg in a.legs {
       fuel.litres_burned(leg, a.yacht) == fuel.litres_burned(b.legs[i], a.yacht)
+    }
+
+    if fuel.passage_of(a) returns first and fuel.passage_of(b) returns second {
+      same_passage(a, b, first, second)
     }
 
     prove reasons.is_workable(b)
@@ -70,23 +77,12 @@ proof fn same_hours(a: Delivery, b: Delivery, first: Quote, second: Quote, count
   }
 }
 
-spec fn is_fuelled(trip: Delivery, priced: Quote) -> Bool {
-  rules.litres_follow_the_legs(trip, priced)
-    and rules.no_fuel_is_bought_again(trip, priced)
-    and rules.cans_are_just_enough(trip, priced)
-}
+proof fn same_passage(a: Delivery, b: Delivery, first: Passage, second: Passage) {
+  require are_alike(a, b) and fuel.is_passage_of(first, a) and fuel.is_passage_of(second, b)
+  claim first == second
 
-proof fn same_fuel(a: Delivery, b: Delivery, first: Quote, second: Quote, count: Size) {
-  require are_alike(a, b) and count <= a.legs.size
-  require is_fuelled(a, first) and is_fuelled(b, second)
-  claim every i in 0..count { first.legs[i].fuel == second.legs[i].fuel }
-
-  if count > 0 {
-    same_fuel(a, b, first, second, count - 1)
-    prove schedule.hourly_run(a.legs[count - 1]) == schedule.hourly_run(b.legs[count - 1])
-    prove first.legs[count - 1].fuel.need == second.legs[count - 1].fuel.need
-    prove first.legs[count - 1].fuel.carried_over == second.legs[count - 1].fuel.carried_over
-    prove first.legs[count - 1].fuel.bought == second.legs[count - 1].fuel.bought
+  prove every i, stage in first.stages { stage == second.stages[i] } by {
+    prove schedule.hourly_run(a.legs[i]) == schedule.hourly_run(b.legs[i])
   }
 }
 

@@ -2,9 +2,10 @@
 import ./amounts { Count, Positive, Price, cost_of, total_of }
 import ./cheapest
 import ./crew { Stint }
-import ./delivery { Delivery, Name }
+import ./delivery { Delivery, Name, Practice }
 import ./fuel { Fuelling }
 import ./ordinary
+import ./passage { Passage }
 import ./reasons
 import ./refusal { Refusal }
 import ./rules
@@ -137,6 +138,19 @@ fn engage_crew(delivery: Delivery, stints: [Stint]) -> List<CrewMember> {
   members
 }
 
+pub fn plan_fuel(route: Passage, practice: Practice) -> List<Fuelling> {
+  claim if fails refusal { fuel.is_fair(refusal, route) }
+  claim if succeeds {
+    fuel.is_fit(result, fuel.cans_to_buy(result), route) and route.has_plan()
+  }
+
+  claim if succeeds and not practice.cheapest_fuel {
+    fuel.buys_shortfalls(fuel.plan_of(result, fuel.cans_to_buy(result)), route)
+  }
+
+  if practice.cheapest_fuel { cheapest.plan(route) } else { fuel.plan(route) }
+}
+
 fn plan_legs(
   delivery: Delivery,
   timings: [Timing],
@@ -146,8 +160,8 @@ fn plan_legs(
   require timings.size == delivery.legs.size and stops.size == delivery.legs.size
   proved require crew.are_covered(delivery.legs, delivery.practice.crew_rules)
   claim succeeds or fails :too_large
-  spec is_ordinary = ordinary.is_delivery(delivery)
-    and every stop in stops { stop.bought <= ordinary.leg_litres }
+  spec is_ordinary =
+    ordinary.is_delivery(delivery) and stops.sum(stop => stop.bought) <= ordinary.passage_litres
   claim if is_ordinary {
     succeeds and result.sum(leg => leg.fuel_cost).units <= ordinary.subtotal
   }
@@ -171,7 +185,13 @@ fn plan_legs(
   var legs = List<LegPlan>()
   for i, leg in delivery.legs {
     invariant if is_ordinary {
-      legs.sum(each => each.fuel_cost).units <= i * (ordinary.subtotal / 1000)
+      legs.sum(each => each.fuel_cost).units <= stops[..i].sum(stop => stop.bought) * 100_000_000
+    }
+
+    prove stops[i].bought <= stops.sum(stop => stop.bought)
+    spec each_litre = leg.fuel_per_litre else delivery.rates.fuel_per_litre
+    prove if is_ordinary {
+      stops[i].bought * each_litre.units <= stops[i].bought * 100_000_000
     }
 
     legs.push(LegPlan {
@@ -200,7 +220,7 @@ fn add_up_expenses(
   spec is_ordinary = ordinary.is_delivery(delivery)
     and legs.sum(leg => leg.fuel_cost).units <= ordinary.subtotal
     and costs_are_small(members)
-    and can_count <= ordinary.leg_litres
+    and can_count <= ordinary.passage_litres
   claim if is_ordinary { succeeds and result.total.units <= 5 * ordinary.subtotal }
   claim if succeeds {
     result.fuel == legs.sum(leg => leg.fuel_cost)
@@ -246,16 +266,24 @@ pub fn price(delivery: Delivery) -> Quote fails Refusal {
   claim if succeeds { rules.litres_follow_the_legs(delivery, result) }
   claim if succeeds { rules.never_runs_dry(delivery, result) }
   claim if succeeds { rules.cans_are_just_enough(delivery, result) }
+  claim if succeeds { rules.fuel_is_carried_over(delivery, result) }
   claim if succeeds { rules.no_fuel_is_bought_again(delivery, result) }
+  claim if succeeds { rules.fuel_is_bought_where_sold(delivery, result) }
+  claim if succeeds { rules.fuel_is_bought_as_she_chose(delivery, result) }
   claim if succeeds { rules.everyone_gets_home(delivery, result) }
   claim if succeeds { rules.expenses_are_at_cost(delivery, result) }
   claim if succeeds { rules.fee_is_apart_from_expenses(result) }
+
+  // The fuel depends on nothing else, which proved.stet relies on.
+  claim if succeeds {
+    result.legs.map(leg => leg.fuel) == plan_fuel(fuel.passage_of(delivery), delivery.practice)
+  }
 
   Delivery { yacht, rates, practice, .. } = delivery
   timings = schedule.plan(delivery.legs, practice)
   stints = crew.plan(delivery.legs, timings, delivery.crew, practice.crew_rules)
   route = fuel.passage_of(delivery)
-  stops = if practice.cheapest_fuel { cheapest.plan(route) } else { fuel.plan(route) }
+  stops = plan_fuel(route, practice)
 
   members = engage_crew(delivery, stints)
   legs = plan_legs(delivery, timings, stops, members)
@@ -264,6 +292,7 @@ pub fn price(delivery: Delivery) -> Quote fails Refusal {
   }
 
   cans = fuel.cans_to_buy(stops)
+  prove legs.map(leg => leg.fuel) == stops
   fixed_fee = total_of(members.map(member => member.pay))
   expenses = add_up_expenses(delivery, legs, members, cans)
   total = total_of([fixed_fee, expenses.total])

@@ -44,10 +44,14 @@ pub spec fn is_true(refusal: Refusal, delivery: Delivery) -> Bool {
   }
 }
 
+pub spec fn has_no_fuel_plan(delivery: Delivery) -> Bool {
+  fuel.passage_of(delivery) returns route and not route.has_plan()
+}
+
 // Every leg can be crewed and fuelled, and everyone who's needed can get home.
 pub spec fn is_workable(delivery: Delivery) -> Bool {
   Delivery { yacht, legs, practice, .. } = delivery
-  crew.are_distinct(delivery.crew) and every i, leg in legs {
+  crew.are_distinct(delivery.crew) and not has_no_fuel_plan(delivery) and every i, leg in legs {
     crew.is_covered(leg.miles, practice.crew_rules)
       and not crew.is_needed(delivery.crew.size, leg, practice.crew_rules)
       and fuel.litres_needed(leg, yacht, practice) <= passage.capacity(yacht)

@@ -2,7 +2,7 @@
 import ./crew
 import ./delivery { Delivery }
 import ./fuel
-import ./passage
+import ./passage { Plan }
 import ./quote { Quote }
 import ./schedule
 
@@ -163,14 +163,31 @@ pub spec fn cans_are_just_enough(delivery: Delivery, quote: Quote) -> Bool {
   } and (quote.cans == 0 or any leg in quote.legs { leg.fuel.cans == quote.cans })
 }
 
-// Each leg starts with what the last one left, and fuel is only bought to make up a shortfall.
-pub spec fn no_fuel_is_bought_again(delivery: Delivery, quote: Quote) -> Bool {
+// Each leg starts with what the last one left.
+pub spec fn fuel_is_carried_over(delivery: Delivery, quote: Quote) -> Bool {
   every i, leg in quote.legs {
     had = if i == 0 { delivery.yacht.litres_aboard } else { quote.legs[i - 1].fuel.left_over }
     leg.fuel.carried_over == had
-      and leg.fuel.bought == max(leg.fuel.need.with_reserve - had, 0)
       and leg.fuel.left_over == had + leg.fuel.bought - leg.fuel.need.burn
   }
+}
+
+pub spec fn fuel_is_bought_where_sold(delivery: Delivery, quote: Quote) -> Bool {
+  lines_up(delivery, quote)
+    and every i, leg in quote.legs { delivery.legs[i].fuel_on_sale or leg.fuel.bought == 0 }
+}
+
+pub spec fn fuel_plan(quote: Quote) -> Plan {
+  fuel.plan_of(quote.legs.map(leg => leg.fuel), quote.cans)
+}
+
+pub spec fn no_fuel_is_bought_again(delivery: Delivery, quote: Quote) -> Bool {
+  fuel.passage_of(delivery) returns route and route.is_thrifty(fuel_plan(quote))
+}
+
+pub spec fn fuel_is_bought_as_she_chose(delivery: Delivery, quote: Quote) -> Bool {
+  fuel.passage_of(delivery) returns route
+    and (delivery.practice.cheapest_fuel or fuel.buys_shortfalls(fuel_plan(quote), route))
 }
 
 pub spec fn everyone_gets_home(delivery: Delivery, quote: Quote) -> Bool {
