@@ -265,12 +265,14 @@ pub fn plan(route: Passage) -> List<Fuelling> {
   claim if fails refusal { is_fair(refusal, route) }
   claim if succeeds { is_fit(result, cans_to_buy(result), route) }
   claim if succeeds { buys_shortfalls(plan_of(result, cans_to_buy(result)), route) }
+  claim if succeeds { route.needs_cans(cans_to_buy(result)) }
 
   proof out_of_range_has_no_plan(route)
   ahead = runs.by_leg(route, :any_fuel)
   check_range(route, ahead)
   stops = buy(route, ahead, route.yacht.max_cans)
   proof purchases_are_fit(route, ahead, route.yacht.max_cans, stops, cans_to_buy(stops))
+  proof plain_loading_needs_its_cans(route, ahead, stops, cans_to_buy(stops))
   proof plain_loading_buys_shortfalls(route, ahead, plan_of(stops, cans_to_buy(stops)))
   stops
 }

@@ -76,6 +76,38 @@ pub spec fn Passage.is_thrifty(self, plan: Plan) -> Bool {
   }
 }
 
+pub spec fn Passage.needs_cans(self, cans: Int) -> Bool {
+  opaque
+  every plan: Plan {
+    if @allows(plan) { cans <= plan.cans }
+  }
+}
+
+// The cents that are spent on fuel for the legs before `end`.
+pub spec fn Passage.spent(self, aboard: [Int], end: Int) -> Int {
+  if not (0 < end <= @stages.size) { return 0 }
+  @spent(aboard, end - 1) + @bought(aboard, end - 1) * @stages[end - 1].price.units
+}
+
+pub spec fn Passage.cost(self, plan: Plan) -> Int {
+  @spent(plan.aboard, @stages.size) + plan.cans * @can_price.units
+}
+
+// The plan costs less, or else has fewer cans, or else has never bought more by any port. So at the
+// first port where the two differ, it buys less.
+pub spec fn Passage.is_as_good(self, plan: Plan, other: Plan) -> Bool {
+  if @cost(plan) != @cost(other) { return @cost(plan) < @cost(other) }
+  if plan.cans != other.cans { return plan.cans < other.cans }
+  every end in 0..=@stages.size { @supplied(plan.aboard, end) <= @supplied(other.aboard, end) }
+}
+
+pub spec fn Passage.is_cheapest(self, plan: Plan) -> Bool {
+  opaque
+  every other: Plan {
+    if @allows(other) { @is_as_good(plan, other) }
+  }
+}
+
 // The least that she can set out with, if each leg in `first..end` is to start with its burn and
 // reserve and nothing is bought on the way.
 pub spec fn Passage.litres_for(self, first: Int, end: Int) -> Int {

@@ -148,6 +148,10 @@ pub fn plan_fuel(route: Passage, practice: Practice) -> List<Fuelling> {
     fuel.buys_shortfalls(fuel.plan_of(result, fuel.cans_to_buy(result)), route)
   }
 
+  claim if succeeds and practice.cheapest_fuel {
+    route.is_cheapest(fuel.plan_of(result, fuel.cans_to_buy(result)))
+  }
+
   if practice.cheapest_fuel { cheapest.plan(route) } else { fuel.plan(route) }
 }
 
@@ -284,6 +288,13 @@ pub fn price(delivery: Delivery) -> Quote fails Refusal {
   stints = crew.plan(delivery.legs, timings, delivery.crew, practice.crew_rules)
   route = fuel.passage_of(delivery)
   stops = plan_fuel(route, practice)
+
+  // These keep the proof that the delivery is workable short.
+  proof fuel.more_cans_hold_more(yacht, fuel.cans_to_buy(stops), yacht.max_cans)
+  prove every i, leg in delivery.legs {
+    fuel.litres_needed(leg, yacht, practice) == route.stages[i].need.with_reserve
+      and route.stages[i].need.with_reserve <= passage.capacity(yacht)
+  }
 
   members = engage_crew(delivery, stints)
   legs = plan_legs(delivery, timings, stops, members)

@@ -187,7 +187,11 @@ pub spec fn no_fuel_is_bought_again(delivery: Delivery, quote: Quote) -> Bool {
 
 pub spec fn fuel_is_bought_as_she_chose(delivery: Delivery, quote: Quote) -> Bool {
   fuel.passage_of(delivery) returns route
-    and (delivery.practice.cheapest_fuel or fuel.buys_shortfalls(fuel_plan(quote), route))
+    and if delivery.practice.cheapest_fuel {
+      route.is_cheapest(fuel_plan(quote))
+    } else {
+      fuel.buys_shortfalls(fuel_plan(quote), route)
+    }
 }
 
 pub spec fn everyone_gets_home(delivery: Delivery, quote: Quote) -> Bool {

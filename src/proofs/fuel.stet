@@ -147,3 +147,34 @@ proof fn plain_loading_buys_shortfalls(route: Passage, ahead: [Run], chosen: Pla
     passage.least_reaches_fuel(route, first, end)
   }
 }
+
+proof fn plain_load_fits_any_plan(route: Passage, ahead: [Run], cans: Int, leg: Int) {
+  require runs.are_of(ahead, route, :any_fuel) and route.is_in_range(cans)
+  require 0 <= leg < route.stages.size
+  claim load(route, ahead, route.yacht.max_cans, leg) <= room(route.yacht, cans)
+
+  plain_runs_need_least(route, ahead)
+  more_cans_hold_more(route.yacht, 0, cans)
+  if leg > 0 { plain_load_fits_any_plan(route, ahead, cans, leg - 1) }
+}
+
+proof fn plain_loading_needs_its_cans(route: Passage, ahead: [Run], stops: [Fuelling], used: Int) {
+  require runs.are_of(ahead, route, :any_fuel)
+    and add_up(stops, route)
+    and is_most_cans(used, stops)
+  require every leg, stop in stops {
+    stop.carried_over + stop.bought == load(route, ahead, route.yacht.max_cans, leg)
+  }
+
+  claim route.needs_cans(used)
+
+  prove every other: Plan {
+    if route.allows(other) { used <= other.cans }
+  } by {
+    passage.plan_is_in_range(route, other)
+    prove every leg, stop in stops { stop.cans <= other.cans } by {
+      plain_load_fits_any_plan(route, ahead, other.cans, leg)
+      more_cans_hold_more(route.yacht, other.cans, stop.cans - 1)
+    }
+  }
+}
