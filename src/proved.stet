@@ -1,5 +1,6 @@
-// A speed that isn't used never changes a quote. That compares two deliveries, so it can't be one
-// of the claims on `quote.price`. It follows from them, since they leave no figure of a quote open.
+// A speed that isn't used never changes a quote, and the fuel settings never change its fixed fee.
+// Each compares two deliveries, so it can't be one of the claims on `quote.price`. They follow from
+// those, which leave no figure of a quote open.
 import ./crew
 import ./delivery { Delivery, Leg }
 import ./fuel
@@ -10,7 +11,7 @@ import ./reasons
 import ./rules
 import ./schedule
 
-pub spec fn are_legs_alike(a: Leg, b: Leg) -> Bool {
+pub spec fn are_legs_sailed_alike(a: Leg, b: Leg) -> Bool {
   a.to == b.to
     and a.miles == b.miles
     and a.motoring_percent == b.motoring_percent
@@ -18,6 +19,10 @@ pub spec fn are_legs_alike(a: Leg, b: Leg) -> Bool {
     and (a.motoring_percent == 0 or a.motor_knots == b.motor_knots)
     and a.port_hours == b.port_hours
     and a.weather_percent == b.weather_percent
+}
+
+pub spec fn are_legs_alike(a: Leg, b: Leg) -> Bool {
+  are_legs_sailed_alike(a, b)
     and a.fuel_per_litre == b.fuel_per_litre
     and a.port_fee == b.port_fee
     and a.fuel_on_sale == b.fuel_on_sale
@@ -51,22 +56,58 @@ pub proof fn unused_speeds_cause_no_refusal(a: Delivery, b: Delivery) {
   require are_alike(a, b) and ordinary.is_delivery(a)
   claim if quote.price(a) succeeds { quote.price(b) succeeds } by {
     prove ordinary.is_delivery(b)
-    prove every i, leg in a.legs {
-      fuel.litres_burned(leg, a.yacht) == fuel.litres_burned(b.legs[i], a.yacht)
-    }
+    is_workable_too(a, b)
+  }
+}
 
-    if fuel.passage_of(a) returns first and fuel.passage_of(b) returns second {
-      same_passage(a, b, first, second)
-    }
+proof fn is_workable_too(a: Delivery, b: Delivery) {
+  require are_alike(a, b) and reasons.is_workable(a) and fuel.passage_of(a) returns _
+  claim reasons.is_workable(b)
 
-    prove reasons.is_workable(b)
+  prove every i, leg in a.legs {
+    fuel.litres_burned(leg, a.yacht) == fuel.litres_burned(b.legs[i], a.yacht)
+  }
+
+  // The same people leave after the same legs, so they need the same fares.
+  prove every place in 0..a.crew.size {
+    every i in 0..a.legs.size {
+      if reasons.leaves_after(b, place, i) { reasons.leaves_after(a, place, i) }
+    }
+  }
+
+  if fuel.passage_of(a) returns first and fuel.passage_of(b) returns second {
+    same_passage(a, b, first, second)
+  }
+}
+
+// The two deliveries have the same crew and sailing, and may differ in anything to do with fuel.
+pub spec fn are_sailed_alike(a: Delivery, b: Delivery) -> Bool {
+  a.from == b.from
+    and identical(a.crew, b.crew)
+    and a.rates.provisions_per_day == b.rates.provisions_per_day
+    and a.practice.start_hour == b.practice.start_hour
+    and a.practice.weather_percent == b.practice.weather_percent
+    and a.practice.crew_rules == b.practice.crew_rules
+    and a.legs.size == b.legs.size
+    and every i, leg in a.legs { are_legs_sailed_alike(leg, b.legs[i]) }
+}
+
+pub proof fn fuel_changes_no_fee(a: Delivery, b: Delivery) {
+  require are_sailed_alike(a, b)
+  claim if quote.price(a) returns first and quote.price(b) returns second {
+    first.fixed_fee == second.fixed_fee
+  }
+
+  if quote.price(a) returns first and quote.price(b) returns second {
+    same_hours(a, b, first, second, a.legs.size)
+    same_crew(a, b, first, second)
   }
 }
 
 // Each leg starts where the one before it ends, so this goes by induction on the first `count`
 // legs.
 proof fn same_hours(a: Delivery, b: Delivery, first: Quote, second: Quote, count: Size) {
-  require are_alike(a, b) and count <= a.legs.size
+  require are_sailed_alike(a, b) and count <= a.legs.size
   require rules.hours_follow_the_legs(a, first) and rules.hours_follow_the_legs(b, second)
   claim every i in 0..count { first.legs[i].timing == second.legs[i].timing }
 
@@ -97,7 +138,7 @@ spec fn is_crewed(trip: Delivery, priced: Quote) -> Bool {
 }
 
 proof fn same_crew(a: Delivery, b: Delivery, first: Quote, second: Quote) {
-  require are_alike(a, b) and is_crewed(a, first) and is_crewed(b, second)
+  require are_sailed_alike(a, b) and is_crewed(a, first) and is_crewed(b, second)
   require every i, leg in first.legs { leg.timing == second.legs[i].timing }
   claim first.crew == second.crew
 

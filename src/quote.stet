@@ -253,6 +253,8 @@ fn add_up_expenses(
 
 pub fn price(delivery: Delivery) -> Quote fails Refusal {
   claim if fails refusal { reasons.is_true(refusal, delivery) }
+  claim if fails refusal and reasons.is_for_fuel(refusal) { reasons.has_no_fuel_plan(delivery) }
+
   claim if succeeds { reasons.is_workable(delivery) }
   claim if reasons.is_workable(delivery) { succeeds or fails :too_large }
   claim if reasons.is_workable(delivery) and ordinary.is_delivery(delivery) { succeeds }

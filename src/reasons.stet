@@ -44,6 +44,13 @@ pub spec fn is_true(refusal: Refusal, delivery: Delivery) -> Bool {
   }
 }
 
+pub spec fn is_for_fuel(refusal: Refusal) -> Bool {
+  refusal is :too_much_fuel(_, _, _)
+    | :too_far_between_fuel(_, _, _, _)
+    | :no_fuel_at_start(_, _, _)
+}
+
+// A passage doesn't say where she prefers to buy, so that can't decide this.
 pub spec fn has_no_fuel_plan(delivery: Delivery) -> Bool {
   fuel.passage_of(delivery) returns route and not route.has_plan()
 }
