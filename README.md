@@ -68,7 +68,8 @@ fn main() {
 
 `price` returns a [Quote](src/quote.stet) or fails with a [Refusal](src/refusal.stet), and `to_text`
 lays a quote out as the command does. The types rule out what the command calls wrong input, so
-building a `Leg` that uses a speed of 0 panics. Check figures from outside first, or read them as JSON.
+building a `Leg` that uses a speed of 0, or prices fuel that isn't on sale, panics. Check figures from
+outside first, or read them as JSON.
 
 ## What's proved
 
@@ -85,16 +86,22 @@ These hold for every quote that `price` returns ([src/rules.stet](src/rules.stet
 - No name is listed twice, and each person is paid one day's rate for each date from their first hour
   aboard to their last. That covers every hour of every leg that they sail.
 - Every leg starts with enough fuel for its motoring and its reserve, within the tanks and permitted
-  cans. No spare can is bought.
-- Each leg starts with what the one before it left, and only the shortfall is bought.
+  cans. No spare can is bought, and no fuel is bought where none is sold.
+- Each leg starts with what the one before it left, and no plan buys fewer litres in all. A plan is
+  any choice of whole litres and cans that starts every leg with its burn and reserve, within the
+  tanks and permitted cans, and buys only where fuel is sold ([src/passage.stet](src/passage.stet)).
+- Without `cheapest_fuel`, each port's purchase is just what she lacks to reach the next port with
+  fuel, or the end.
+- With `cheapest_fuel`, no plan costs less in fuel and cans, and ties are settled as described above.
 - Each person who sails has one fare home, which is theirs from the port where they leave.
 - The fixed fee is the crew's pay, each expense is its quantity at the price entered, and the total is
   the fee plus the expenses.
 
 These hold of refusals ([src/reasons.stet](src/reasons.stet)):
 
-- A delivery is refused if no crew rule covers a leg, if a leg needs more crew than are listed or more
-  fuel than can be held, if a name is listed twice, or if a fare that's needed is missing.
+- A delivery is refused if no crew rule covers a leg, if a leg needs more crew than are listed, if
+  there's no plan for the fuel, if a name is listed twice, or if a fare that's needed is missing.
+- It's only refused for fuel if there's no plan, with or without `cheapest_fuel`.
 - A refusal for want of a crew rule names the first leg that has none. A missing fare is only reported
   once every leg has one.
 - The reason that's given is true, down to its leg, names and figures. For "too large", it's only
@@ -107,11 +114,13 @@ These hold of refusals ([src/reasons.stet](src/reasons.stet)):
 | Legs, and people on the crew list | Up to 1,000 and 100 |
 | A leg | Up to 30,000 miles at 1 to 100 knots, with up to 10,000 hours in port. A speed that isn't used can be any figure, or 0 |
 | Allowances for weather and reserve fuel | Up to 300% |
+| The least reserve | Up to 10,000 litres |
 | Fuel under engine | Up to 100 litres an hour |
 | Each price, rate, fee and fare | Up to 1,000,000 |
 
 Two deliveries that differ only in speeds that aren't used never get different quotes. Within those
-sizes, if one is priced then so is the other ([src/proved.stet](src/proved.stet)).
+sizes, if one is priced then so is the other. Two quotes for deliveries that differ only in their fuel
+settings have the same fixed fee ([src/proved.stet](src/proved.stet)).
 
 No input makes the command panic. Once its command line is accepted, it exits with 1, 2 or 3 just as
 described above, and otherwise with 0, having printed the quote for the delivery that it read.
@@ -126,7 +135,7 @@ described above, and otherwise with 0, having printed the quote for the delivery
   person who's entered under two spellings is taken for two, and so is counted and paid twice.
 - Beyond the sizes above, examples test that a delivery is priced if its arithmetic fits in 64 bits and
   refused if it doesn't, and that a speed that isn't used doesn't make it too large.
-  The built command is run on 100,000 legs.
+  The built command is run on 100,000 legs, with and without the fuel settings.
 
 Quotes and refusals are also compared with a slow model on generated passages, as a second opinion on
-the proved rules.
+the proved rules. On tiny passages, the cheapest plan is compared with every plan that there is.
