@@ -38,7 +38,6 @@ fn cost_with(route: Passage, ahead: [Run], cans: Count) -> i128 {
   spec aboard = loading(route, ahead, cans).aboard
   var cost = i128(cans) * route.can_price.units
   for leg, stop in fuel.buy(route, ahead, cans) {
-    invariant cost >= 0
     invariant cost == route.spent(aboard, leg) + cans * route.can_price.units
     invariant if ordinary.is_route(route) { cost <= (leg + 1) * (1 << 100) }
 
@@ -64,12 +63,12 @@ fn best_cans(route: Passage, ahead: [Run], fewest: Count) -> Count {
   while low < high {
     decreases high - low
     invariant fewest <= low <= high <= route.yacht.max_cans and route.is_in_range(low)
+
+    // The last of `low` cans pays for itself, and one more than `high` wouldn't.
     invariant low == fewest or saving(route, ahead, low - 1) > 0
     invariant high == route.yacht.max_cans or saving(route, ahead, high) <= 0
 
     middle = low + (high - low) / 2
-    proof more_cans_are_in_range(route, low, middle)
-    proof more_cans_are_in_range(route, low, middle + 1)
     if cost_with(route, ahead, middle + 1) < cost_with(route, ahead, middle) {
       low = middle + 1
     } else {

@@ -174,10 +174,6 @@ fn check_range(route: Passage, ahead: [Run]) {
   }
 
   for leg, run in ahead {
-    invariant every earlier in 0..leg { route.least(earlier) <= held }
-    invariant leg == 0 or stages[0].on_sale or route.least(0) <= yacht.litres_aboard
-
-    prove route.is_run(leg, run.end) and run.need.with_reserve == route.least(leg)
     prove leg == 0 or stages[leg].on_sale or route.least(leg) <= route.least(leg - 1)
     needed = run.need.with_reserve
     if stages[leg].on_sale {

@@ -64,10 +64,6 @@ proof fn is_workable_too(a: Delivery, b: Delivery) {
   require are_alike(a, b) and reasons.is_workable(a) and fuel.passage_of(a) returns _
   claim reasons.is_workable(b)
 
-  prove every i, leg in a.legs {
-    fuel.litres_burned(leg, a.yacht) == fuel.litres_burned(b.legs[i], a.yacht)
-  }
-
   // The same people leave after the same legs, so they need the same fares.
   prove every place in 0..a.crew.size {
     every i in 0..a.legs.size {
@@ -121,10 +117,6 @@ proof fn same_hours(a: Delivery, b: Delivery, first: Quote, second: Quote, count
 proof fn same_passage(a: Delivery, b: Delivery, first: Passage, second: Passage) {
   require are_alike(a, b) and fuel.is_passage_of(first, a) and fuel.is_passage_of(second, b)
   claim first == second
-
-  prove every i, stage in first.stages { stage == second.stages[i] } by {
-    prove schedule.hourly_run(a.legs[i]) == schedule.hourly_run(b.legs[i])
-  }
 }
 
 spec fn is_crewed(trip: Delivery, priced: Quote) -> Bool {

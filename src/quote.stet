@@ -192,7 +192,6 @@ fn plan_legs(
       legs.sum(each => each.fuel_cost).units <= stops[..i].sum(stop => stop.bought) * 100_000_000
     }
 
-    prove stops[i].bought <= stops.sum(stop => stop.bought)
     spec each_litre = leg.fuel_per_litre else delivery.rates.fuel_per_litre
     prove if is_ordinary {
       stops[i].bought * each_litre.units <= stops[i].bought * 100_000_000

@@ -52,7 +52,6 @@ pub fn by_leg(route: Passage, target: Target) -> List<Run> {
   stages = route.stages
   var runs = List.filled(stages.size, Run { end: 0, need: Need { burn: 0, with_reserve: 0 } })
   for leg in reverse 0..stages.size {
-    invariant runs.size == stages.size
     invariant every later in leg..stages.size { is_whole(runs[later], later, route, target) }
 
     var run = Run { end: leg + 1, need: stages[leg].need }

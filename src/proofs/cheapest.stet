@@ -40,10 +40,7 @@ proof fn paid_is_part_of_spent(route: Passage, other: Plan, litre: Int, end: Int
   claim if litre >= route.supplied(other.aboard, end) { so_far == route.spent(other.aboard, end) }
   claim if litre <= route.yacht.litres_aboard { so_far == 0 }
 
-  if end > 0 {
-    paid_is_part_of_spent(route, other, litre, end - 1)
-    passage.supply_keeps_up(route, other, 0, end - 1)
-  }
+  if end > 0 { paid_is_part_of_spent(route, other, litre, end - 1) }
 }
 
 proof fn one_more_litre(route: Passage, other: Plan, litre: Int, leg: Int, end: Int) {
@@ -70,14 +67,12 @@ proof fn fills_up_first(route: Passage, ahead: [Run], cans: Int, cheap: Int, dea
   )
 
   end = ahead[cheap].end
-  prove runs.is_whole(ahead[cheap], cheap, route, :as_cheap)
   prove runs.is_whole(ahead[dear], dear, route, :as_cheap)
   if end <= dear {
     fills_up_first(route, ahead, cans, end, dear)
   } else {
     prove ahead[dear].end <= end
     passage.litres_split(route, cheap, dear, end)
-    passage.litres_split(route, dear, ahead[dear].end, end)
     fuel.loading_is_allowed(route, ahead, cans)
     passage.supply_keeps_up(route, loading(route, ahead, cans), cheap + 1, dear)
   }
@@ -98,9 +93,7 @@ proof fn litre_is_cheapest(
   claim route.stages[ours].price <= route.stages[theirs].price
   claim if theirs > ours { route.stages[ours].price < route.stages[theirs].price }
 
-  prove route.stages[ours].on_sale and route.stages[theirs].on_sale
   prove litre <= route.burned(ours) + ahead[ours].need.with_reserve
-  prove litre <= route.burned(theirs) + room(route.yacht, other.cans)
   prove runs.is_whole(ahead[ours], ours, route, :as_cheap)
 
   if theirs >= ahead[ours].end {
@@ -133,14 +126,14 @@ proof fn litres_are_cheapest(route: Passage, ahead: [Run], chosen: Plan, other: 
   if litre == route.yacht.litres_aboard {
     paid_is_part_of_spent(route, chosen, litre, size)
     paid_is_part_of_spent(route, other, litre, size)
-    prove every end in 0..=size { litre <= route.supplied(other.aboard, end) } by {
-      passage.supply_keeps_up(route, other, 0, end)
-    }
+    prove every end in 0..=size { litre <= route.supplied(other.aboard, end) }
   } else {
     ours = source(route, chosen.aboard, litre, size)
     theirs = source(route, other.aboard, litre, size)
     litres_are_cheapest(route, ahead, chosen, other, litre - 1)
     litre_is_cheapest(route, ahead, other, litre, ours, theirs)
+
+    // Each plan pays for this litre at the port where it buys it.
     one_more_litre(route, chosen, litre, ours, size)
     one_more_litre(route, other, litre, theirs, size)
     prove every end in 0..=size {
@@ -149,7 +142,6 @@ proof fn litres_are_cheapest(route: Passage, ahead: [Run], chosen: Plan, other: 
         or litre <= route.supplied(other.aboard, end)
     } by {
       if end <= ours { passage.supply_keeps_up(route, chosen, end, ours) }
-      if end > theirs { passage.supply_keeps_up(route, other, theirs + 1, end) }
     }
   }
 }
@@ -163,7 +155,6 @@ proof fn loading_is_best_for_its_cans(route: Passage, ahead: [Run], other: Plan)
   last_litre = route.supplied(chosen.aboard, size)
   fuel.loading_is_allowed(route, ahead, other.cans)
   fuel.loading_buys_no_more(route, ahead, other.cans, other, size)
-  passage.supply_keeps_up(route, chosen, 0, size)
   litres_are_cheapest(route, ahead, chosen, other, last_litre)
   paid_is_part_of_spent(route, chosen, last_litre, size)
   paid_is_part_of_spent(route, other, last_litre, size)
@@ -185,13 +176,6 @@ spec fn halfway(a: Plan, b: Plan, odd: Int) -> Plan {
   }
 }
 
-proof fn halfway_is_allowed(route: Passage, a: Plan, b: Plan, odd: Int) {
-  require route.allows(a) and route.allows(b) and b.cans == a.cans + 2 and 0 <= odd <= 1
-  claim route.allows(halfway(a, b, odd))
-
-  prove room(route.yacht, a.cans) + room(route.yacht, b.cans) == 2 * room(route.yacht, a.cans + 1)
-}
-
 proof fn pairs_spend_alike(route: Passage, a: [Int], b: [Int], down: [Int], up: [Int], end: Int) {
   require 0 <= end <= route.stages.size
   require a.size == route.stages.size
@@ -201,11 +185,7 @@ proof fn pairs_spend_alike(route: Passage, a: [Int], b: [Int], down: [Int], up: 
   require every leg in 0..a.size { a[leg] + b[leg] == down[leg] + up[leg] }
   claim route.spent(a, end) + route.spent(b, end) == route.spent(down, end) + route.spent(up, end)
 
-  if end > 0 {
-    pairs_spend_alike(route, a, b, down, up, end - 1)
-    prove route.bought(a, end - 1) + route.bought(b, end - 1)
-      == route.bought(down, end - 1) + route.bought(up, end - 1)
-  }
+  if end > 0 { pairs_spend_alike(route, a, b, down, up, end - 1) }
 }
 
 // The best plans with a can fewer and a can more average out to two plans with the number between.
@@ -213,27 +193,18 @@ proof fn each_can_saves_less(route: Passage, ahead: [Run], cans: Int) {
   require is_ready(route, ahead, cans) and cans + 2 <= route.yacht.max_cans
   claim saving(route, ahead, cans + 1) <= saving(route, ahead, cans)
 
-  more_cans_are_in_range(route, cans, cans + 1)
-  more_cans_are_in_range(route, cans, cans + 2)
   fuel.loading_is_allowed(route, ahead, cans)
   fuel.loading_is_allowed(route, ahead, cans + 2)
   a = loading(route, ahead, cans)
   b = loading(route, ahead, cans + 2)
   down = halfway(a, b, 0)
   up = halfway(a, b, 1)
-  halfway_is_allowed(route, a, b, 0)
-  halfway_is_allowed(route, a, b, 1)
+
+  // Rounding keeps within limits that are whole numbers, so both are plans.
+  prove route.allows(down) and route.allows(up)
   pairs_spend_alike(route, a.aboard, b.aboard, down.aboard, up.aboard, route.stages.size)
-  prove route.cost(a) + route.cost(b) == route.cost(down) + route.cost(up)
   loading_is_best_for_its_cans(route, ahead, down)
   loading_is_best_for_its_cans(route, ahead, up)
-}
-
-proof fn more_cans_are_in_range(route: Passage, fewer: Int, more: Int) {
-  require route.is_in_range(fewer) and fewer <= more <= route.yacht.max_cans
-  claim route.is_in_range(more)
-
-  fuel.more_cans_hold_more(route.yacht, fewer, more)
 }
 
 proof fn fewer_cans_cost_more(route: Passage, ahead: [Run], cans: Int, best: Int) {
@@ -244,7 +215,6 @@ proof fn fewer_cans_cost_more(route: Passage, ahead: [Run], cans: Int, best: Int
   claim least_cost(route, ahead, cans) > least_cost(route, ahead, best)
 
   if cans + 1 < best {
-    more_cans_are_in_range(route, cans, cans + 1)
     fewer_cans_cost_more(route, ahead, cans + 1, best)
     each_can_saves_less(route, ahead, cans)
   }
@@ -259,7 +229,6 @@ proof fn more_cans_save_nothing(route: Passage, ahead: [Run], best: Int, cans: I
 
   if best + 1 < cans {
     more_cans_save_nothing(route, ahead, best, cans - 1)
-    more_cans_are_in_range(route, best, cans - 2)
     each_can_saves_less(route, ahead, cans - 2)
   }
 }
@@ -282,7 +251,6 @@ proof fn last_can_that_pays_is_best(
   } by {
     passage.plan_is_in_range(route, other)
     loading_is_best_for_its_cans(route, ahead, other)
-    prove fewest <= other.cans
     if other.cans < best { fewer_cans_cost_more(route, ahead, other.cans, best) }
     if other.cans > best { more_cans_save_nothing(route, ahead, best, other.cans) }
   }

@@ -13,7 +13,6 @@ proof fn out_of_range_has_no_plan(route: Passage) {
     if route.allows(other) { route.is_in_range(route.yacht.max_cans) }
   } by {
     passage.plan_is_in_range(route, other)
-    more_cans_hold_more(route.yacht, other.cans, route.yacht.max_cans)
   }
 }
 
@@ -35,7 +34,6 @@ proof fn load_lasts_and_fits(route: Passage, ahead: [Run], cans: Int, leg: Int) 
     litres <= max(route.yacht.litres_aboard, ordinary.passage_litres)
   }
 
-  more_cans_hold_more(route.yacht, 0, cans)
   passage.least_reaches_fuel(route, leg, ahead[leg].end)
   if leg > 0 { load_lasts_and_fits(route, ahead, cans, leg - 1) }
 }
@@ -60,9 +58,7 @@ pub proof fn loading_buys_no_more(route: Passage, ahead: [Run], cans: Int, other
   claim route.supplied(loading(route, ahead, cans).aboard, end)
     <= route.supplied(other.aboard, route.stages.size)
 
-  if end == 0 {
-    passage.supply_keeps_up(route, other, 0, route.stages.size)
-  } else {
+  if end > 0 {
     loading_buys_no_more(route, ahead, cans, other, end - 1)
     passage.supply_keeps_up(route, other, end - 1, ahead[end - 1].end)
     passage.supply_keeps_up(route, other, ahead[end - 1].end, route.stages.size)
@@ -105,7 +101,6 @@ pub proof fn purchases_are_fit(
   chosen = plan_of(stops, used)
   if ordinary.is_route(route) { purchases_are_small(route, ahead, cans, stops, stops.size) }
   loading_is_allowed(route, ahead, cans)
-  prove chosen.aboard == loading(route, ahead, cans).aboard
   prove every leg, stop in stops {
     stop.cans <= cans
       and chosen.aboard[leg] <= room(route.yacht, used)
@@ -113,8 +108,6 @@ pub proof fn purchases_are_fit(
   } by {
     load_lasts_and_fits(route, ahead, cans, leg)
     more_cans_hold_more(route.yacht, cans, stop.cans - 1)
-    more_cans_hold_more(route.yacht, 0, stop.cans - 1)
-    more_cans_hold_more(route.yacht, stop.cans, used)
   }
 
   prove every other: Plan {
@@ -133,19 +126,6 @@ proof fn plain_loading_buys_shortfalls(route: Passage, ahead: [Run], chosen: Pla
   claim buys_shortfalls(chosen, route)
 
   plain_runs_need_least(route, ahead)
-  prove every leg in 0..route.stages.size {
-    route.bought(chosen.aboard, leg) == max(route.least(leg) - route.carried(chosen.aboard, leg), 0)
-  } by {
-    load_lasts_and_fits(route, ahead, route.yacht.max_cans, leg)
-  }
-
-  prove every first in 0..route.stages.size {
-    every end in first + 1..=route.stages.size {
-      if route.is_run(first, end) { route.litres_for(first, end) == route.least(first) }
-    }
-  } by {
-    passage.least_reaches_fuel(route, first, end)
-  }
 }
 
 proof fn plain_load_fits_any_plan(route: Passage, ahead: [Run], cans: Int, leg: Int) {
@@ -154,7 +134,6 @@ proof fn plain_load_fits_any_plan(route: Passage, ahead: [Run], cans: Int, leg: 
   claim load(route, ahead, route.yacht.max_cans, leg) <= room(route.yacht, cans)
 
   plain_runs_need_least(route, ahead)
-  more_cans_hold_more(route.yacht, 0, cans)
   if leg > 0 { plain_load_fits_any_plan(route, ahead, cans, leg - 1) }
 }
 
@@ -174,7 +153,6 @@ proof fn plain_loading_needs_its_cans(route: Passage, ahead: [Run], stops: [Fuel
     passage.plan_is_in_range(route, other)
     prove every leg, stop in stops { stop.cans <= other.cans } by {
       plain_load_fits_any_plan(route, ahead, other.cans, leg)
-      more_cans_hold_more(route.yacht, other.cans, stop.cans - 1)
     }
   }
 }

@@ -24,21 +24,11 @@ pub proof fn least_reaches_fuel(route: Passage, first: Int, end: Int) {
   if first + 1 < end { least_reaches_fuel(route, first + 1, end) }
 }
 
-proof fn starts_with_least(route: Passage, plan: Plan, leg: Int) {
-  require route.allows(plan) and 0 <= leg < route.stages.size
-  decreases route.stages.size - leg
-  claim route.least(leg) <= plan.aboard[leg]
-
-  if leg + 1 < route.stages.size { starts_with_least(route, plan, leg + 1) }
-}
-
 pub proof fn plan_is_in_range(route: Passage, plan: Plan) {
   require route.allows(plan)
   claim route.is_in_range(plan.cans)
 
-  prove every leg in 0..route.stages.size { route.least(leg) <= plan.aboard[leg] } by {
-    starts_with_least(route, plan, leg)
-  }
+  prove every leg in 0..route.stages.size { route.least(leg) <= plan.aboard[leg] }
 }
 
 // By the end of any legs, a plan has taken on all that they need.
