@@ -14,6 +14,8 @@ There are no open questions.
 7. A speed that isn't used never changes a quote.
 8. With `cheapest_fuel`, no plan that keeps rule 3 costs less in fuel and cans.
 9. `fuel_on_sale`, `min_reserve_litres` and `cheapest_fuel` never change the fixed fee.
+10. No day of a journey home goes unpaid.
+11. `hours_home` never changes an expense.
 
 ## Other rules
 - The hands' wages are part of the fixed fee, and she pays them out of it. What she buys from others
@@ -27,8 +29,11 @@ There are no open questions.
   leg. Money is never rounded.
 - Time in port and time allowed for weather are paid and provisioned, but burn no fuel, even on a leg
   that's all motoring.
-- The trip out to the yacht isn't priced, even for a hand who joins at a later port. Days spent
-  travelling home aren't paid.
+- The trip out to the yacht isn't priced, even for a hand who joins at a later port.
+- Someone's last day aboard is already paid in full, so by rule 2 their travel days are just the days
+  after it that their journey home reaches. Leaving at 08:00, 16 hours add no day, and 17 add one.
+- A port in `hours_home` has to be spelled exactly as in that person's `fares_home`, even if they
+  don't leave there, or don't sail at all.
 - If several crew rules cover a leg, the one with the largest crew applies.
 - People are taken from the top of the crew list. Each joins for the first leg that needs them, with
   its time in port, and leaves after the last. They stay aboard, paid, between two legs that need
