@@ -61,6 +61,7 @@ pub data Person {
   name: Name,
   day_rate: Price,
   fares_home: Map<Text, Price> = Map(),  // by the port that they might leave at
+  hours_home: Map<Text, Count> = Map(),  // that the journey takes, and 0 from any other port
 }
 
 pub data Rates {

@@ -64,6 +64,11 @@ fn no_fuel_before(to: Str) -> Edit {
 
 const no_fuel_at_mossel_bay: Edit = (`"fuel_per_litre": 25`, `"fuel_on_sale": false`)
 
+// Gives the person with this name these entries as their `hours_home`.
+fn hours_home(name: Str, entries: Str) -> Edit {
+  ("\"{name}\"", "\"{name}\", \"hours_home\": \{{entries}}")
+}
+
 // Returns the lines of a quote, with one space between their columns.
 fn rows(run: CommandResult) -> List<Text> {
   run.stdout.lines().map(line => line.words().list().join(" "))
@@ -74,6 +79,13 @@ fn fuel_rows(run: CommandResult) -> List<Text> {
   first = lines.find("Litres, leaving Aboard Buy Burn Left Cans Cost") else panic("no fuel table")
   end = lines.find("Crew Joins at Leaves at Days") else panic("no crew table")
   copy lines[first + 1..end - 1]
+}
+
+fn fee_rows(run: CommandResult) -> List<Text> {
+  lines = rows(run)
+  first = lines.find_where(line => line.starts_with("Fixed fee")) else panic("no fee table")
+  last = lines.find_where(line => line.starts_with("Total fixed fee")) else panic("no total fee")
+  copy lines[first + 1..last + 1]
 }
 
 fn buy_column(run: CommandResult) -> Text {
@@ -393,5 +405,82 @@ test "she fills up before a dear port, and the three settings work together" wit
     expect buy_column(together) == "0, 364, 52, 147, -"
     expect fuel_rows(together)[4] == "Tobago 65 - 5 60 0 0.00"
     expect rows(together).has("Estimated total 378,706.40")
+  })
+}
+
+test "a journey home is paid in the fixed fee, on a line of its own" with scenarios {
+  with_tool(() => {
+    quoted = run_edited(knysna, [hours_home("Thandi", `"Knysna": 8`)])
+    expect fee_rows(quoted) == [
+      "Thandi, 3 days at 2,000.00 6,000.00",
+      "Thandi, 1 travel day at 2,000.00 2,000.00",
+      "Pieter, 3 days at 900.00 2,700.00",
+      "Aisha, 3 days at 800.00 2,400.00",
+      "Total fixed fee 13,100.00",
+    ]
+    expect rows(quoted).has("Total expenses 5,278.25")
+    expect rows(quoted).has("Estimated total 18,378.25")
+    expect rows(quoted).has("Thandi Cape Town Knysna 1-3")
+
+    (tables, _) = quoted.stdout.cut_text("Fixed fee")
+    expect knysna_quote.starts_with(tables)
+  })
+}
+
+test "getting home at midnight doesn't start another day" with scenarios {
+  with_tool(() => {
+    at_home = hours_home("Pieter", `"Knysna": 0`)
+    expect run_edited(knysna, [hours_home("Thandi", `"Knysna": 24`), at_home])
+      == run_edited(knysna, [hours_home("Thandi", `"Knysna": 8`)])
+
+    later = run_edited(knysna, [hours_home("Thandi", `"Knysna": 25`), at_home])
+    expect rows(later).has("Thandi, 2 travel days at 2,000.00 4,000.00")
+    expect rows(later).has("Estimated total 20,378.25")
+  })
+}
+
+// Aisha leaves at 08:00 on day 3.
+test "a journey that ends on the last day aboard isn't paid again" with scenarios {
+  with_tool(() => {
+    expect run_edited(knysna, [hours_home("Aisha", `"Mossel Bay": 16`)])
+      == CommandResult { stdout: knysna_quote.utf8_lossy() }
+
+    later = run_edited(knysna, [hours_home("Aisha", `"Mossel Bay": 17`)])
+    expect rows(later).has("Aisha, 1 travel day at 800.00 800.00")
+  })
+}
+
+test "only the journey from the port where they leave counts" with scenarios {
+  with_tool(() => {
+    quoted = run_edited(swakopmund, [hours_home("Aisha", `"Lüderitz": 14, "Walvis Bay": 26`)])
+    expect fee_rows(quoted)[3..]
+      == ["Aisha, 2 travel days at 800.00 1,600.00", "Total fixed fee 40,700.00"]
+    expect rows(quoted).has("Provisions 5,580.00")
+    expect rows(quoted).has("Estimated total 59,448.85")
+    expect run_edited(swakopmund, [hours_home("Aisha", `"Lüderitz": 14`)])
+      == CommandResult { stdout: swakopmund_quote.utf8_lossy() }
+  })
+}
+
+test "each person's journey is paid by their own hours and rate" with scenarios {
+  with_tool(() => {
+    quoted = run_edited(grenada, [
+      (`"start_hour": 6`, `"start_hour": 22`),
+      hours_home("Thandi", `"Grenada": 40`),
+      hours_home("Pieter", `"Grenada": 49`),
+    ])
+    expect rows(quoted).has("Thandi, 2 travel days at 2,200.00 4,400.00")
+    expect rows(quoted).has("Pieter, 3 travel days at 1,100.00 3,300.00")
+    expect rows(quoted).has("Total fixed fee 237,100.00")
+    expect rows(quoted).has("Estimated total 391,686.60")
+  })
+}
+
+test "a journey takes whole hours, 0 or more" with scenarios {
+  with_tool(() => {
+    expect run_edited(knysna, [hours_home("Thandi", `"Knysna": -1`)])
+      == stopped(2, `"crew[0].hours_home.*, line 13": must be at least 0`)
+    expect run_edited(knysna, [hours_home("Thandi", `"Knysna": 1.5`)])
+      == stopped(2, `"crew[0].hours_home.*, line 13": must be a whole number`)
   })
 }

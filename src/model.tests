@@ -1,6 +1,6 @@
 // Compares quotes with a slow model, which sails an hour at a time, pumps a litre at a time and
 // ticks off each person's days in a set. It calls none of the library's code.
-import ./amounts { Money }
+import ./amounts { Count, Money }
 import ./delivery {
   CrewRule, Delivery, Hundredths, HourOfDay, Leg, Person, Practice, Rates, Share, Yacht,
 }
@@ -9,6 +9,7 @@ import ./refusal { Refusal }
 
 type Few = Int where 0 <= it <= 4
 type Small = Int where 0 <= it <= 60
+type Hours = Int where 0 <= it <= 80
 type Miles = Int where 1 <= it <= 300
 type Speed = Int where 150 <= it <= 900  // in hundredths of a knot
 type Cents = Int where 0 <= it <= 500_000
@@ -23,7 +24,8 @@ data Hop {
   weather: Small?,
   fuel_price: Cents?,
   port_fee: Cents,
-  has_no_fuel: Bool,  // unless it has a price
+  has_no_fuel: Bool,   // unless it has a price
+  hours_home: Hours?,  // for the skipper
 }
 
 data Sample {
@@ -42,7 +44,7 @@ data Sample {
 
 const names: List<Text> = ["Thandi", "Pieter", "Aisha", "Sipho", "Johan"]
 
-// Every rate and fare is different, so that using the wrong one shows.
+// Every rate, fare and journey is different, so that using the wrong one shows.
 fn Sample.delivery(self) -> Delivery {
   Delivery {
     yacht: Yacht {
@@ -73,6 +75,7 @@ fn Sample.delivery(self) -> Delivery {
       fares_home: Map.of_pairs(
         List.filled_by(@hops.size, i => ("Port {i}", Money(place * 100 + i)))
       ),
+      hours_home: @hours_home(place),
     }),
     rates: Rates { fuel_per_litre: 21.95, fuel_can: 299.99, provisions_per_day: 180.50 },
     practice: Practice {
@@ -86,8 +89,17 @@ fn Sample.delivery(self) -> Delivery {
   }
 }
 
+fn Sample.hours_home(self, place: Size) -> Map<Text, Count> {
+  var by_port = Map<Text, Count>()
+  for i, hop in @hops {
+    if hop.hours_home is some(hours) { by_port["Port {i}"] = hours + place * 5 }
+  }
+
+  by_port
+}
+
 type Outcome =
-  | priced(fee: Money, expenses: Money, days: List<Int>, bought: List<Int>)
+  | priced(fee: Money, expenses: Money, days: List<Int>, travel_days: List<Int>, bought: List<Int>)
   | refused(Refusal)
 
 fn least(is_enough: fn(Int) -> Bool) -> Int {
@@ -236,6 +248,7 @@ fn modeled(trip: Delivery) -> Outcome {
   if practice.cheapest_fuel { bought = cheapest_purchases(trip) }
   var hour: Int = practice.start_hour
   var expenses: Money = trip.port_fee + fuel_and_cans(trip, bought), worked = Set<(Int, Int)>()
+  var travelled = Set<(Int, Int)>()
   for i, leg in trip.legs {
     at_sea = least(hours => hours * hourly_run(leg) >= leg.miles * 10_000)
     weather =
@@ -249,6 +262,9 @@ fn modeled(trip: Delivery) -> Outcome {
 
         if not is_needed_later {
           expenses += person.fares_home.get(leg.to) else panic("all have fares")
+          for passed in 0..(person.hours_home.get(leg.to) else 0) {
+            _ = travelled.add((place, (hour + leg.port_hours + at_sea + weather + passed) / 24))
+          }
         }
       }
     }
@@ -264,13 +280,22 @@ fn modeled(trip: Delivery) -> Outcome {
     expenses += rates.provisions_per_day
   }
 
-  :priced(fee, expenses, days.filter(count => count > 0), bought)
+  days.retain(count => count > 0)
+  var travel_days = List.filled(days.size, 0)
+  for (place, _) in travelled.difference(worked) {
+    travel_days[place] += 1
+    fee += trip.crew[place].day_rate
+  }
+
+  :priced(fee, expenses, days, travel_days, bought)
 }
 
 fn quoted(trip: Delivery) -> Outcome {
   priced = quote.price(trip) catch e { return :refused(e) }
   days: List<Int> = priced.crew.map(member => member.stint.days())
-  :priced(priced.fixed_fee, priced.expenses.total, days, priced.legs.map(leg => leg.fuel.bought))
+  travel_days: List<Int> = priced.crew.map(member => member.travel_days)
+  bought: List<Int> = priced.legs.map(leg => leg.fuel.bought)
+  :priced(priced.fixed_fee, priced.expenses.total, days, travel_days, bought)
 }
 
 test "a quote, or its refusal, matches the model" (sample: Sample) {

@@ -40,7 +40,9 @@ pub data CrewMember {
   leaves_at: Name,
   stint: Stint,
   day_rate: Price,
-  pay: Price,
+  pay: Price,          // for their days aboard
+  travel_days: Count,  // of their journey home, after their last day aboard
+  travel_pay: Price,
   provisions: Price,
   fare_home: Price,
 }
@@ -62,11 +64,14 @@ spec fn costs_are_small(members: [CrewMember]) -> Bool {
     and members.sum(member => member.fare_home).units <= ordinary.subtotal
 }
 
-fn engage(delivery: Delivery, place: Size, stint: Stint) -> CrewMember {
+fn engage(delivery: Delivery, timings: [Timing], place: Size, stint: Stint) -> CrewMember {
+  require timings.size == delivery.legs.size
   require place < delivery.crew.size and stint.last_leg < delivery.legs.size
 
   person = delivery.crew[place]
   leaves_at = delivery.legs[stint.last_leg].to
+  hours_home = person.hours_home.get(leaves_at) else 0
+  travel_days = schedule.travel_days(timings[stint.last_leg], hours_home)
   CrewMember {
     name: person.name,
     joins_at: delivery.port_before(stint.first_leg),
@@ -74,14 +79,16 @@ fn engage(delivery: Delivery, place: Size, stint: Stint) -> CrewMember {
     stint,
     day_rate: person.day_rate,
     pay: cost_of(stint.days(), person.day_rate),
+    travel_days,
+    travel_pay: cost_of(travel_days, person.day_rate),
     provisions: cost_of(stint.days(), delivery.rates.provisions_per_day),
     fare_home: person.fares_home.get(leaves_at)
       else fail Refusal.no_fare_home(person.name, leaves_at),
   }
 }
 
-fn engage_crew(delivery: Delivery, stints: [Stint]) -> List<CrewMember> {
-  require stints.size <= delivery.crew.size
+fn engage_crew(delivery: Delivery, timings: [Timing], stints: [Stint]) -> List<CrewMember> {
+  require timings.size == delivery.legs.size and stints.size <= delivery.crew.size
   proved require every stint in stints { stint.last_leg < delivery.legs.size }
   claim if fails refusal {
     refusal is :too_large
@@ -132,7 +139,7 @@ fn engage_crew(delivery: Delivery, stints: [Stint]) -> List<CrewMember> {
       members.sum(member => member.fare_home).units <= place * (ordinary.subtotal / 100)
     }
 
-    members.push(engage(delivery, place, stint))
+    members.push(engage(delivery, timings, place, stint))
   }
 
   members
@@ -297,7 +304,7 @@ pub fn price(delivery: Delivery) -> Quote fails Refusal {
       and route.stages[i].need.with_reserve <= passage.capacity(yacht)
   }
 
-  members = engage_crew(delivery, stints)
+  members = engage_crew(delivery, timings, stints)
   legs = plan_legs(delivery, timings, stops, members)
   prove every i, leg in legs {
     leg.fuel.carried_over + leg.fuel.bought >= fuel.litres_burned(delivery.legs[i], yacht)
@@ -305,7 +312,8 @@ pub fn price(delivery: Delivery) -> Quote fails Refusal {
 
   cans = fuel.cans_to_buy(stops)
   prove legs.map(leg => leg.fuel) == stops
-  fixed_fee = total_of(members.map(member => member.pay))
+  pay_aboard = total_of(members.map(member => member.pay))
+  fixed_fee = total_of([pay_aboard, total_of(members.map(member => member.travel_pay))])
   expenses = add_up_expenses(delivery, legs, members, cans)
   total = total_of([fixed_fee, expenses.total])
   Quote {

@@ -105,6 +105,29 @@ test "a missing fare isn't taken to be free" {
   expect price(trip) fails :no_fare_home("Aisha", "Mossel Bay")
 }
 
+// Aisha leaves at 08:00, with 16 hours of a paid day left.
+test "travel days and their pay are given apart from the pay aboard" {
+  (hours, days) = each((0, 0), (1, 0), (16, 0), (17, 1), (40, 1), (41, 2))
+  var trip = to_knysna()
+  trip.crew[2].hours_home["Mossel Bay"] = hours
+  aisha = price(trip).crew[2]
+  expect aisha.travel_days == days and aisha.travel_pay == Money(800 * days)
+  expect aisha.stint.days() == 3 and aisha.pay == 2400 and aisha.provisions == 540
+}
+
+test "a journey whose hours or pay don't fit is refused" {
+  var trip = to_knysna()
+  trip.crew[0].hours_home["Knysna"] = each(Int.max_value(), Int.max_value() / 2)
+  expect price(trip) fails :too_large
+}
+
+test "a huge journey that nobody makes isn't too large" {
+  var trip = to_knysna()
+  trip.crew[3].fares_home["Knysna"] = 600
+  for place in [2, 3] { trip.crew[place].hours_home["Knysna"] = Int.max_value() }
+  expect price(trip) == price(to_knysna())
+}
+
 test "a price that doesn't fit is refused" {
   var trip = to_knysna()
   trip.port_fee = Money.units(Int.max_value())
@@ -132,7 +155,7 @@ test "the dearest ordinary delivery is priced" {
     port_fee: 1_000_000,
   }
 
-  quote = price(Delivery {
+  var trip = Delivery {
     yacht: Yacht {
       name: "Petrel",
       tank_litres: 0,
@@ -152,10 +175,15 @@ test "the dearest ordinary delivery is priced" {
       min_reserve_litres: 10_000,
       crew_rules: [CrewRule { from_miles: 0, crew: 100 }],
     },
-  })
+  }
 
+  quote = price(trip)
   days = 100 * 5_416_668
   litres = 1000 * 3_000_000 + 9_000_000
   expect quote.fixed_fee == Money(1_000_000 * days)
   expect quote.expenses.total == Money(1_000_000 * (litres + 12_000_000 + days + 1001 + 100))
+
+  // They leave at 15:00, so 1,000 hours reach into 42 more days.
+  for edit hand in trip.crew { hand.hours_home["Knysna"] = 1000 }
+  expect price(trip).fixed_fee == Money(1_000_000 * (days + 100 * 42))
 }

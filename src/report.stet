@@ -58,8 +58,13 @@ fn crew_table(quote: Quote) -> Text {
 fn price_table(quote: Quote) -> Text {
   var rows: List<List<Text>> = [["Fixed fee", quote.currency]]
   for member in quote.crew {
+    rate = money(member.day_rate)
     days = member.stint.days().with_noun("day", "days")
-    rows.push(["  {member.name}, {days} at {money(member.day_rate)}", money(member.pay)])
+    rows.push(["  {member.name}, {days} at {rate}", money(member.pay)])
+    if member.travel_days > 0 {
+      travel_days = member.travel_days.with_noun("travel day", "travel days")
+      rows.push(["  {member.name}, {travel_days} at {rate}", money(member.travel_pay)])
+    }
   }
 
   expenses = quote.expenses

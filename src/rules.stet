@@ -221,7 +221,8 @@ pub spec fn expenses_are_at_cost(delivery: Delivery, quote: Quote) -> Bool {
 
 pub spec fn fee_is_apart_from_expenses(quote: Quote) -> Bool {
   expenses = quote.expenses
-  quote.fixed_fee == quote.crew.sum(member => member.pay)
+  quote.fixed_fee
+      == quote.crew.sum(member => member.pay) + quote.crew.sum(member => member.travel_pay)
     and expenses.total
       == expenses.fuel
         + expenses.cans

@@ -19,6 +19,12 @@ pub fn Timing.first_day(self) -> Positive { @start / 24 + 1 }
 // A leg that ends on the stroke of midnight doesn't reach into the next day.
 pub fn Timing.last_day(self) -> Positive { (@end - 1) / 24 + 1 }
 
+// Counts the days that a journey adds if it starts as this leg ends. It may share the leg's last
+// day, which isn't counted again.
+pub fn travel_days(last_leg: Timing, hours: Count) -> Count {
+  add(last_leg.end, hours).ceil_div(24) - last_leg.last_day()
+}
+
 // How far the yacht goes in an hour under way, in ten-thousandths of a mile.
 pub spec fn hourly_run(leg: Leg) -> Int {
   claim result > 0
