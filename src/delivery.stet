@@ -63,6 +63,9 @@ pub data Person {
   fares_home: Map<Text, Price> = Map(),  // by the port that they might leave at
   hours_home: Map<Text, Count> = Map(),  // that the journey takes, and 0 from any other port
 }
+  // Otherwise a misspelled port would be taken for a journey of 0 hours, and lose them pay.
+  where hours_home.all((from, _) => fares_home.has(from)),
+    "has a port in hours_home that isn't in fares_home"
 
 pub data Rates {
   currency: Name = "ZAR",  // only a label, which every price shares

@@ -484,3 +484,17 @@ test "a journey takes whole hours, 0 or more" with scenarios {
       == stopped(2, `"crew[0].hours_home.*, line 13": must be a whole number`)
   })
 }
+
+test "a port in hours_home has to be in that person's own fares_home" with scenarios {
+  with_tool(() => {
+    (example, name, place, entries) = each(
+      (knysna, "Thandi", 0, `"Knysa": 8`),
+      (knysna, "Thandi", 0, `"knysna": 8`),
+      (knysna, "Thandi", 0, `"Knysna": 8, "Mossel Bay": 0`),  // Only Aisha has that fare.
+      (swakopmund, "Sipho", 3, `"Swakopmund": 8`),            // He doesn't sail.
+    )
+
+    expect run_edited(example, [hours_home(name, entries)])
+      == stopped(2, "\"crew[{place}]\": has a port in hours_home that isn't in fares_home")
+  })
+}
