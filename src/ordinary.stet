@@ -35,7 +35,9 @@ pub spec fn is_delivery(delivery: Delivery) -> Bool {
     and is_price(delivery.rates.provisions_per_day)
     and delivery.crew.size <= 100
     and every person in delivery.crew {
-      is_price(person.day_rate) and every _, fare in person.fares_home { is_price(fare) }
+      is_price(person.day_rate)
+        and every _, fare in person.fares_home { is_price(fare) }
+        and every _, hours in person.hours_home { hours <= 1000 }
     }
 }
 
@@ -51,5 +53,6 @@ pub spec fn is_route(route: Passage) -> Bool {
   }
 }
 
-// The fee and each of the five expenses come to at most this many cents, so their total fits.
-pub const subtotal = Int.max_value() / 6
+// The pay aboard, the travel pay and each of the five expenses come to at most this many cents, so
+// their total fits.
+pub const subtotal = Int.max_value() / 7

@@ -57,9 +57,10 @@ pub data Expenses {
   total: Price,
 }
 
-// The fee, provisions and fares are each small enough to add to the rest.
+// The pay, travel pay, provisions and fares are each small enough to add to the rest.
 spec fn costs_are_small(members: [CrewMember]) -> Bool {
   members.sum(member => member.pay).units <= ordinary.subtotal
+    and members.sum(member => member.travel_pay).units <= ordinary.subtotal
     and members.sum(member => member.provisions).units <= ordinary.subtotal
     and members.sum(member => member.fare_home).units <= ordinary.subtotal
 }
@@ -101,6 +102,7 @@ fn engage_crew(delivery: Delivery, timings: [Timing], stints: [Stint]) -> List<C
 
   spec is_ordinary = ordinary.is_delivery(delivery)
     and every stint in stints { stint.last_day <= ordinary.days }
+    and every timing in timings { timing.end <= ordinary.days * 24 }
   claim if is_ordinary {
     if succeeds { costs_are_small(result) } else { fails :no_fare_home(_, _) }
   }
@@ -125,10 +127,23 @@ fn engage_crew(delivery: Delivery, timings: [Timing], stints: [Stint]) -> List<C
     }
   }
 
+  claim if succeeds {
+    every place, member in result {
+      end = timings[member.stint.last_leg].end
+      hours = delivery.crew[place].hours_home.get(member.leaves_at) else 0
+      member.travel_days == (end + hours - 1) / 24 - (end - 1) / 24
+        and member.travel_pay == delivery.crew[place].day_rate * member.travel_days
+    }
+  }
+
   var members = List<CrewMember>()
   for place, stint in stints {
     invariant if is_ordinary {
       members.sum(member => member.pay).units <= place * (ordinary.subtotal / 100)
+    }
+
+    invariant if is_ordinary {
+      members.sum(member => member.travel_pay).units <= place * (ordinary.subtotal / 100)
     }
 
     invariant if is_ordinary {
@@ -273,6 +288,8 @@ pub fn price(delivery: Delivery) -> Quote fails Refusal {
   claim if succeeds { rules.nobody_is_spare(delivery, result) }
   claim if succeeds { rules.nobody_is_paid_twice(delivery, result) }
   claim if succeeds { rules.no_day_is_unpaid(delivery, result) }
+  claim if succeeds { rules.travel_days_follow_the_journey(delivery, result) }
+  claim if succeeds { rules.no_travel_day_is_unpaid(delivery, result) }
   claim if succeeds { rules.hours_follow_the_legs(delivery, result) }
   claim if succeeds { rules.fuel_fits_and_lasts(delivery, result) }
   claim if succeeds { rules.litres_follow_the_legs(delivery, result) }
@@ -308,6 +325,15 @@ pub fn price(delivery: Delivery) -> Quote fails Refusal {
   legs = plan_legs(delivery, timings, stops, members)
   prove every i, leg in legs {
     leg.fuel.carried_over + leg.fuel.bought >= fuel.litres_burned(delivery.legs[i], yacht)
+  }
+
+  prove every place, member in members {
+    person = delivery.crew[place]
+    first_hour = legs[member.stint.first_leg].timing.start
+    last_hour = rules.home_at(person, legs[member.stint.last_leg]) - 1
+    member.stint.days() + member.travel_days == last_hour / 24 - first_hour / 24 + 1
+      and member.pay + member.travel_pay
+        == person.day_rate * (member.stint.days() + member.travel_days)
   }
 
   cans = fuel.cans_to_buy(stops)

@@ -1,9 +1,9 @@
 // The rules in NOTES.md, stated about a finished quote. `quote.price` claims each of them.
 import ./crew
-import ./delivery { Delivery }
+import ./delivery { Delivery, Person }
 import ./fuel
 import ./passage { Plan }
-import ./quote { Quote }
+import ./quote { LegPlan, Quote }
 import ./schedule
 
 // The other rules take this for granted.
@@ -88,15 +88,24 @@ pub spec fn nobody_is_spare(delivery: Delivery, quote: Quote) -> Bool {
   }
 }
 
+// The hour at which this person gets home, if they leave as this leg ends.
+pub spec fn home_at(person: Person, last_leg: LegPlan) -> Int {
+  last_leg.timing.end + (person.hours_home.get(last_leg.to) else 0)
+}
+
 // Nobody appears twice, and each gets one day's rate for each date from their first hour's to their
-// last hour's.
+// last hour's. That holds of their time aboard, and of that with their journey home.
 pub spec fn nobody_is_paid_twice(delivery: Delivery, quote: Quote) -> Bool {
   lines_up(delivery, quote)
     and crew.are_distinct(delivery.crew)
     and every place, member in quote.crew {
       first_hour = quote.legs[member.stint.first_leg].timing.start
       last_hour = quote.legs[member.stint.last_leg].timing.end - 1
-      member.pay == delivery.crew[place].day_rate * (last_hour / 24 - first_hour / 24 + 1)
+      person = delivery.crew[place]
+      last_hour_away = home_at(person, quote.legs[member.stint.last_leg]) - 1
+      member.pay == person.day_rate * (last_hour / 24 - first_hour / 24 + 1)
+        and member.pay + member.travel_pay
+          == person.day_rate * (last_hour_away / 24 - first_hour / 24 + 1)
     }
 }
 
@@ -111,6 +120,26 @@ pub spec fn no_day_is_unpaid(delivery: Delivery, quote: Quote) -> Bool {
             and leg.timing.end <= member.stint.last_day * 24
         }
       }
+  }
+}
+
+// Travel days are the dates that a journey reaches after the last one aboard.
+pub spec fn travel_days_follow_the_journey(delivery: Delivery, quote: Quote) -> Bool {
+  lines_up(delivery, quote) and every place, member in quote.crew {
+    last_leg = quote.legs[member.stint.last_leg]
+    member.travel_days
+      == (home_at(delivery.crew[place], last_leg) - 1) / 24 - (last_leg.timing.end - 1) / 24
+  }
+}
+
+// Every hour of someone's journey home is within their paid days.
+pub spec fn no_travel_day_is_unpaid(delivery: Delivery, quote: Quote) -> Bool {
+  lines_up(delivery, quote) and every place, member in quote.crew {
+    person = delivery.crew[place]
+    last_leg = quote.legs[member.stint.last_leg]
+    member.travel_pay == person.day_rate * member.travel_days
+      and (member.stint.first_day - 1) * 24 <= last_leg.timing.end
+      and home_at(person, last_leg) <= (member.stint.last_day + member.travel_days) * 24
   }
 }
 
