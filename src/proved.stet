@@ -1,12 +1,12 @@
-// A speed that isn't used never changes a quote, and the fuel settings never change its fixed fee.
-// Each compares two deliveries, so it can't be one of the claims on `quote.price`. They follow from
-// those, which leave no figure of a quote open.
+// A speed that isn't used never changes a quote, the fuel settings never change its fixed fee, and
+// `hours_home` never changes its expenses. Each compares two deliveries, so it can't be one of the
+// claims on `quote.price`. They follow from those, which leave no figure of a quote open.
 import ./crew
-import ./delivery { Delivery, Leg }
+import ./delivery { Delivery, Leg, Person }
 import ./fuel
 import ./ordinary
 import ./passage { Passage }
-import ./quote { Quote }
+import ./quote { CrewMember, Quote }
 import ./reasons
 import ./rules
 import ./schedule
@@ -76,10 +76,20 @@ proof fn is_workable_too(a: Delivery, b: Delivery) {
   }
 }
 
-// The two deliveries have the same crew and sailing, and may differ in anything to do with fuel.
+// The two crew lists differ only in `hours_home`.
+pub spec fn are_people_alike(a: [Person], b: [Person]) -> Bool {
+  a.size == b.size and every place, person in a {
+    person.name == b[place].name
+      and person.day_rate == b[place].day_rate
+      and identical(person.fares_home, b[place].fares_home)
+  }
+}
+
+// The two deliveries have the same people and sailing. They may differ in `hours_home`, and in
+// anything to do with fuel.
 pub spec fn are_sailed_alike(a: Delivery, b: Delivery) -> Bool {
   a.from == b.from
-    and identical(a.crew, b.crew)
+    and are_people_alike(a.crew, b.crew)
     and a.rates.provisions_per_day == b.rates.provisions_per_day
     and a.practice.start_hour == b.practice.start_hour
     and a.practice.weather_percent == b.practice.weather_percent
@@ -89,7 +99,7 @@ pub spec fn are_sailed_alike(a: Delivery, b: Delivery) -> Bool {
 }
 
 pub proof fn fuel_changes_no_fee(a: Delivery, b: Delivery) {
-  require are_sailed_alike(a, b)
+  require are_sailed_alike(a, b) and identical(a.crew, b.crew)
   claim if quote.price(a) returns first and quote.price(b) returns second {
     first.fixed_fee == second.fixed_fee
   }
@@ -97,6 +107,40 @@ pub proof fn fuel_changes_no_fee(a: Delivery, b: Delivery) {
   if quote.price(a) returns first and quote.price(b) returns second {
     same_hours(a, b, first, second, a.legs.size)
     same_crew(a, b, first, second)
+  }
+}
+
+pub spec fn differ_only_in_hours_home(a: Delivery, b: Delivery) -> Bool {
+  identical(b, Delivery { ..a, crew: b.crew }) and are_people_alike(a.crew, b.crew)
+}
+
+// Everyone has the same time and pay aboard, provisions and fare.
+pub spec fn differ_only_in_travel_days(a: [CrewMember], b: [CrewMember]) -> Bool {
+  a.size == b.size and every place, member in a {
+    member
+      == CrewMember { ..b[place], travel_days: member.travel_days, travel_pay: member.travel_pay }
+  }
+}
+
+pub proof fn hours_home_changes_no_expense(a: Delivery, b: Delivery) {
+  require differ_only_in_hours_home(a, b)
+  claim if quote.price(a) returns first and quote.price(b) returns second {
+    first.expenses == second.expenses
+      and first.legs == second.legs
+      and first.cans == second.cans
+      and differ_only_in_travel_days(first.crew, second.crew)
+  }
+
+  if quote.price(a) returns first and quote.price(b) returns second {
+    same_hours(a, b, first, second, a.legs.size)
+    same_passage(a, b, fuel.passage_of(a), fuel.passage_of(b))
+    prove first.legs.map(leg => leg.fuel) == second.legs.map(leg => leg.fuel)
+    prove every i, leg in first.legs { leg.fuel == second.legs[i].fuel }
+    same_crew(a, b, first, second)
+    prove every i, leg in first.legs { leg == second.legs[i] }
+    prove first.crew.map(member => member.provisions)
+      == second.crew.map(member => member.provisions)
+    prove first.crew.map(member => member.fare_home) == second.crew.map(member => member.fare_home)
   }
 }
 
@@ -115,7 +159,8 @@ proof fn same_hours(a: Delivery, b: Delivery, first: Quote, second: Quote, count
 }
 
 proof fn same_passage(a: Delivery, b: Delivery, first: Passage, second: Passage) {
-  require are_alike(a, b) and fuel.is_passage_of(first, a) and fuel.is_passage_of(second, b)
+  require are_alike(a, b) or differ_only_in_hours_home(a, b)
+  require fuel.is_passage_of(first, a) and fuel.is_passage_of(second, b)
   claim first == second
 }
 
@@ -134,7 +179,12 @@ spec fn is_crewed(trip: Delivery, priced: Quote) -> Bool {
 proof fn same_crew(a: Delivery, b: Delivery, first: Quote, second: Quote) {
   require are_sailed_alike(a, b) and is_crewed(a, first) and is_crewed(b, second)
   require every i, leg in first.legs { leg.timing == second.legs[i].timing }
-  claim first.crew == second.crew
+  claim differ_only_in_travel_days(first.crew, second.crew)
+  claim if identical(a.crew, b.crew) { first.crew == second.crew }
+  claim every i, leg in first.legs { leg.crew_aboard == second.legs[i].crew_aboard } by {
+    prove first.crew.map(member => member.stint.sails(i))
+      == second.crew.map(member => member.stint.sails(i))
+  }
 
   prove every place, member in first.crew {
     place < second.crew.count(other => other.stint.sails(member.stint.first_leg))
@@ -152,5 +202,7 @@ proof fn same_crew(a: Delivery, b: Delivery, first: Quote, second: Quote) {
 
   prove every place, member in first.crew { member.stint == second.crew[place].stint }
   prove every i, leg in first.legs { leg.from == second.legs[i].from }
-  prove every place, member in first.crew { member == second.crew[place] }
+  prove if identical(a.crew, b.crew) {
+    every place, member in first.crew { member == second.crew[place] }
+  }
 }
