@@ -31,6 +31,17 @@ with_rising_prices() {
     } $0 != "\n" { printf "}" }'
 }
 
+# Gives its skipper a journey home of $1 hours, and a fare and hours for 100,000 other ports.
+with_hours_home() {
+  awk -v hours="$1" -F '"Hout Bay": 3' '{
+    printf "%s", $1
+    for (i = 0; i < 100000; i++) printf "\"Port %d\": 1,", i
+    printf "\"Hout Bay\": 3}, \"hours_home\": {"
+    for (i = 0; i < 100000; i++) printf "\"Port %d\": 1,", i
+    printf "\"Hout Bay\": %s%s", hours, $2
+  }'
+}
+
 expect_exit() {
   code=0
   "$PROGRAM" delivery.json > out 2> err || code=$?
@@ -65,6 +76,16 @@ delivery 100000 8 | with_rising_prices 500 > delivery.json
 expect_exit 0
 expect_line out '^  Fuel +150,597,010\.00$'
 expect_line out '^  Fuel cans \(14\) '
+
+# She leaves at midnight, so 1,000 hours are 42 days.
+delivery 100000 8 | with_hours_home 1000 > delivery.json
+expect_exit 0
+expect_line out '^  Thandi, 42 travel days at 10\.00 +420\.00$'
+expect_line out '^Estimated total +900,425\.00$'
+
+delivery 1 8 | with_hours_home 9223372036854775807 > delivery.json
+expect_exit 1
+expect_line err 'too large'
 
 delivery 1 7 > delivery.json
 expect_exit 1
