@@ -2,8 +2,8 @@
 
 A Stet library, with a small command, that prices sailing someone else's yacht between ports. From
 the legs, the yacht and the skipper's rates it works out sea days, weather allowances, crew, fuel and
-cans. The quote gives her fixed fee (everyone's days) apart from the expenses that she charges at
-cost (fuel, cans, provisions, port fees and trips home).
+cans. The quote gives her fixed fee (everyone's days, aboard and travelling home) apart from the
+expenses that she charges at cost (fuel, cans, provisions, port fees and fares home).
 
 ## The command
 
@@ -20,13 +20,20 @@ read, and 3 if the quote can't be written.
 | `yacht` | `name`, `tank_litres`, `litres_per_hour` under engine, [`litres_aboard`: 0], [`max_cans`: 0], [`can_litres`: 20] |
 | `from`, [`port_fee`: 0] | The first port, and its fee |
 | `legs` | For each: `to`, nautical `miles`, `sail_knots`, `motor_knots`, `motoring_percent` of the time under way, [`port_hours` before leaving: 0], [`port_fee` on arrival: 0], [`fuel_on_sale` where it starts: true], and its own [`weather_percent`] or [`fuel_per_litre`] |
-| `crew` | The skipper and then her hands, each with `name`, `day_rate` and [`fares_home`] by port |
+| `crew` | The skipper and then her hands, each with `name`, `day_rate`, and [`fares_home`] and [`hours_home`] by port |
 | `rates` | `fuel_per_litre`, `fuel_can`, `provisions_per_day` for one person, [`currency`: "ZAR"] |
 | [`practice`] | [`start_hour`: 8], [`weather_percent`: 20], [`reserve_percent` of fuel: 20], [`min_reserve_litres`: 0], [`cheapest_fuel`: false], and [`crew_rules`], a list of `{"from_miles": 200, "crew": 3}`. The usual crew is 2, then 3 from 200 miles and 4 from 1,000. Her list replaces all of that, and the delivery is refused if a leg is shorter than every rule's `from_miles`. To sail alone, she gives a rule with a `crew` of 1 |
 
 Prices, knots and `litres_per_hour` can have two decimal places, and other numbers are whole. Both
 speeds must be given, but one that isn't used may be 0: `sail_knots` when `motoring_percent` is 100,
 and `motor_knots` when it's 0.
+
+`hours_home` gives the hours that someone's journey home takes, as in `{"Grenada": 40}`. Only the port
+where they leave counts, and if it isn't given, the journey takes 0 hours. A port that's in their
+`hours_home` but not in their `fares_home` is wrong input. The journey starts as their last leg ends.
+Each calendar day that it reaches after their last day aboard is a travel day, which is paid in full
+at their day rate and isn't provisioned. Getting home at midnight doesn't start another day. Anyone
+with travel days has a second line in the fixed fee, such as `Thandi, 2 travel days at 2,200.00`.
 
 At each port with fuel she buys the least that lets every leg, as far as the next such port or the
 end, start with its burn and its reserve. The delivery is refused if she can't carry that much, or if
@@ -68,8 +75,12 @@ fn main() {
 
 `price` returns a [Quote](src/quote.stet) or fails with a [Refusal](src/refusal.stet), and `to_text`
 lays a quote out as the command does. The types rule out what the command calls wrong input, so
-building a `Leg` that uses a speed of 0, or prices fuel that isn't on sale, panics. Check figures from
-outside first, or read them as JSON.
+building a `Leg` that uses a speed of 0, or prices fuel that isn't on sale, panics. So does giving a
+`Person` hours home from a port that they have no fare from. Check figures from outside first, or read
+them as JSON.
+
+Each of a quote's `crew` has their `travel_days` and `travel_pay`, apart from `pay`, which is for their
+days aboard. The fixed fee is the sum of both kinds of pay.
 
 ## What's proved
 
@@ -85,6 +96,9 @@ These hold for every quote that `price` returns ([src/rules.stet](src/rules.stet
   the days given. Nobody sails whom no leg needs.
 - No name is listed twice, and each person is paid one day's rate for each date from their first hour
   aboard to their last. That covers every hour of every leg that they sail.
+- Each person's travel days are the dates after those that their journey home reaches, from the port
+  where they leave, and each is paid at their day rate. So no day of a journey home goes unpaid, and
+  none is paid twice. Only days aboard are provisioned.
 - Every leg starts with enough fuel for its motoring and its reserve, within the tanks and permitted
   cans. No spare can is bought, and no fuel is bought where none is sold.
 - Each leg starts with what the one before it left, and no plan buys fewer litres in all. A plan is
@@ -94,8 +108,8 @@ These hold for every quote that `price` returns ([src/rules.stet](src/rules.stet
   fuel, or the end.
 - With `cheapest_fuel`, no plan costs less in fuel and cans, and ties are settled as described above.
 - Each person who sails has one fare home, which is theirs from the port where they leave.
-- The fixed fee is the crew's pay, each expense is its quantity at the price entered, and the total is
-  the fee plus the expenses.
+- The fixed fee is the crew's pay, aboard and travelling home. Each expense is its quantity at the
+  price entered, and the total is the fee plus the expenses.
 
 These hold of refusals ([src/reasons.stet](src/reasons.stet)):
 
@@ -116,11 +130,13 @@ These hold of refusals ([src/reasons.stet](src/reasons.stet)):
 | Allowances for weather and reserve fuel | Up to 300% |
 | The least reserve | Up to 10,000 litres |
 | Fuel under engine | Up to 100 litres an hour |
+| Each journey in `hours_home` | Up to 1,000 hours |
 | Each price, rate, fee and fare | Up to 1,000,000 |
 
 Two deliveries that differ only in speeds that aren't used never get different quotes. Within those
 sizes, if one is priced then so is the other. Two quotes for deliveries that differ only in their fuel
-settings have the same fixed fee ([src/proved.stet](src/proved.stet)).
+settings have the same fixed fee. Two for deliveries that differ only in `hours_home` have the same
+expenses, legs, fuel, and days and pay aboard ([src/proved.stet](src/proved.stet)).
 
 No input makes the command panic. Once its command line is accepted, it exits with 1, 2 or 3 just as
 described above, and otherwise with 0, having printed the quote for the delivery that it read.
@@ -134,8 +150,8 @@ described above, and otherwise with 0, having printed the quote for the delivery
   other capitals, spaces and invisible characters. The proofs about crew and pay rely on it. One
   person who's entered under two spellings is taken for two, and so is counted and paid twice.
 - Beyond the sizes above, examples test that a delivery is priced if its arithmetic fits in 64 bits and
-  refused if it doesn't, and that a speed that isn't used doesn't make it too large.
-  The built command is run on 100,000 legs, with and without the fuel settings.
+  refused if it doesn't, and that a speed or a journey that isn't used doesn't make it too large.
+  The built command is run on 100,000 legs, with and without the fuel settings and `hours_home`.
 
 Quotes and refusals are also compared with a slow model on generated passages, as a second opinion on
 the proved rules. On tiny passages, the cheapest plan is compared with every plan that there is.
