@@ -64,8 +64,10 @@ fn best_cans(route: Passage, ahead: [Run], fewest: Count) -> Count {
     decreases high - low
     invariant fewest <= low <= high <= route.yacht.max_cans and route.is_in_range(low)
 
-    // The last of `low` cans pays for itself, and one more than `high` wouldn't.
+    // The last of `low` cans pays for itself.
     invariant low == fewest or saving(route, ahead, low - 1) > 0
+
+    // One more than `high` wouldn't.
     invariant high == route.yacht.max_cans or saving(route, ahead, high) <= 0
 
     middle = low + (high - low) / 2

@@ -71,7 +71,6 @@ proof fn fills_up_first(route: Passage, ahead: [Run], cans: Int, cheap: Int, dea
   if end <= dear {
     fills_up_first(route, ahead, cans, end, dear)
   } else {
-    prove ahead[dear].end <= end
     passage.litres_split(route, cheap, dear, end)
     fuel.loading_is_allowed(route, ahead, cans)
     passage.supply_keeps_up(route, loading(route, ahead, cans), cheap + 1, dear)

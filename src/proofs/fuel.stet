@@ -61,7 +61,6 @@ pub proof fn loading_buys_no_more(route: Passage, ahead: [Run], cans: Int, other
   if end > 0 {
     loading_buys_no_more(route, ahead, cans, other, end - 1)
     passage.supply_keeps_up(route, other, end - 1, ahead[end - 1].end)
-    passage.supply_keeps_up(route, other, ahead[end - 1].end, route.stages.size)
   }
 }
 
@@ -107,7 +106,6 @@ pub proof fn purchases_are_fit(
       and if ordinary.is_route(route) { stop.cans <= ordinary.passage_litres }
   } by {
     load_lasts_and_fits(route, ahead, cans, leg)
-    more_cans_hold_more(route.yacht, cans, stop.cans - 1)
   }
 
   prove every other: Plan {
