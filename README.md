@@ -96,9 +96,9 @@ These hold for every quote that `price` returns ([src/rules.stet](src/rules.stet
   the days given. Nobody sails whom no leg needs.
 - No name is listed twice, and each person is paid one day's rate for each date from their first hour
   aboard to their last. That covers every hour of every leg that they sail.
-- Each person's travel days are the dates after those that their journey home reaches, from the port
-  where they leave, and each is paid at their day rate. So no day of a journey home goes unpaid, and
-  none is paid twice. Only days aboard are provisioned.
+- Each person's journey home takes their hours from the port where they leave. Their travel days are
+  the dates that it reaches after their last day aboard, and each is paid at their day rate. So no day
+  of a journey home goes unpaid, and none is paid twice. Only days aboard are provisioned.
 - Every leg starts with enough fuel for its motoring and its reserve, within the tanks and permitted
   cans. No spare can is bought, and no fuel is bought where none is sold.
 - Each leg starts with what the one before it left, and no plan buys fewer litres in all. A plan is
