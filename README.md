@@ -77,7 +77,7 @@ fn main() {
 lays a quote out as the command does. The types rule out what the command calls wrong input, so
 building a `Leg` that uses a speed of 0, or prices fuel that isn't on sale, panics. So does giving a
 `Person` hours home from a port that they have no fare from. Check figures from outside first, or read
-them as JSON.
+them with `json.decode_strict`. Plain `json.decode` skips a misspelled field, which can leave a cost out.
 
 Each of a quote's `crew` has their `travel_days` and `travel_pay`, apart from `pay`, which is for their
 days aboard. The fixed fee is the sum of both kinds of pay.
@@ -89,19 +89,20 @@ These hold for every quote that `price` returns ([src/rules.stet](src/rules.stet
 - Its yacht, currency, ports, miles and day rates are the ones that were entered.
 - Each leg's hours at sea, hours for weather, litres burned and litres in reserve follow from what was
   entered, rounded up. The legs run on from the start hour without a gap.
-- Every leg has at least the crew that the rules require for its length, and gives both numbers
-  correctly. Some rule covers every leg, and a leg is only sailed alone if a rule with a crew of 1
-  covers it.
+- Every leg has at least the crew that the rules require for its length, and its figures for crew
+  required and crew aboard are right. Some rule covers every leg, and a leg is only sailed alone if a
+  rule with a crew of 1 covers it.
 - Each person joins for the first leg that needs them and leaves after the last, at the ports and on
   the days given. Nobody sails whom no leg needs.
 - No name is listed twice, and each person is paid one day's rate for each date from their first hour
   aboard to their last. That covers every hour of every leg that they sail.
-- Each person's journey home takes their hours from the port where they leave. Their travel days are
-  the dates that it reaches after their last day aboard, and each is paid at their day rate. So no day
-  of a journey home goes unpaid, and none is paid twice. Only days aboard are provisioned.
+- Each day of a journey home is paid once at the person's day rate, either as their last day aboard or
+  as a travel day. That's for the hours in their `hours_home` from the port where they leave, so if
+  that port is left out, they get no travel pay. Only days aboard are provisioned.
 - Every leg starts with enough fuel for its motoring and its reserve, within the tanks and permitted
-  cans. No spare can is bought, and no fuel is bought where none is sold.
-- Each leg starts with what the one before it left, and no plan buys fewer litres in all. A plan is
+  cans. That motoring doesn't include the time allowed for weather. No spare can is bought, and no
+  fuel is bought where none is sold.
+- Fuel left after a leg is carried over to the next, and no plan buys fewer litres in all. A plan is
   any choice of whole litres and cans that starts every leg with its burn and reserve, within the
   tanks and permitted cans, and buys only where fuel is sold ([src/passage.stet](src/passage.stet)).
 - Without `cheapest_fuel`, each port's purchase is just what she lacks to reach the next port with
@@ -117,7 +118,7 @@ These hold of refusals ([src/reasons.stet](src/reasons.stet)):
   there's no plan for the fuel, if a name is listed twice, or if a fare that's needed is missing.
 - It's only refused for fuel if there's no plan, with or without `cheapest_fuel`.
 - A refusal for want of a crew rule names the first leg that has none. A missing fare is only reported
-  once every leg has one.
+  if every leg has a crew rule.
 - The reason that's given is true, down to its leg, names and figures. For "too large", it's only
   proved that the delivery is beyond the sizes below.
 - Any other delivery is priced, unless it's refused as too large. That never happens within the sizes
@@ -133,10 +134,14 @@ These hold of refusals ([src/reasons.stet](src/reasons.stet)):
 | Each journey in `hours_home` | Up to 1,000 hours |
 | Each price, rate, fee and fare | Up to 1,000,000 |
 
-Two deliveries that differ only in speeds that aren't used never get different quotes. Within those
-sizes, if one is priced then so is the other. Two quotes for deliveries that differ only in their fuel
-settings have the same fixed fee. Two for deliveries that differ only in `hours_home` have the same
-expenses, legs, fuel, and days and pay aboard ([src/proved.stet](src/proved.stet)).
+These hold when a delivery is changed, and is priced both before and after
+([src/proved.stet](src/proved.stet)):
+
+- Changing a speed that isn't used never changes the quote. Within the sizes above, it can't get the
+  delivery refused either.
+- Changing the fuel settings (`fuel_on_sale`, `min_reserve_litres` and `cheapest_fuel`) never changes
+  the fixed fee.
+- Changing `hours_home` never changes the expenses, the legs, the fuel, or anyone's days and pay aboard.
 
 No input makes the command panic. Once its command line is accepted, it exits with 1, 2 or 3 just as
 described above, and otherwise with 0, having printed the quote for the delivery that it read.
@@ -144,8 +149,9 @@ described above, and otherwise with 0, having printed the quote for the delivery
 ## What's only tested
 
 - Reading the JSON, the defaults, laying out a quote and wording a refusal are tested by examples. The
-  proofs start at the `Delivery` and stop at the `Quote` or `Refusal`, so they don't show that a figure
-  is printed in the right column. The three quotes in examples/ are compared in full.
+  proofs start at the `Delivery` and stop at the `Quote` or `Refusal`, so they don't show that a
+  misspelled field is rejected, or that a figure is printed in the right column. The three quotes in
+  examples/ are compared in full.
 - Telling whether a name is blank, or the same as another, is tested on names that are retyped with
   other capitals, spaces and invisible characters. The proofs about crew and pay rely on it. One
   person who's entered under two spellings is taken for two, and so is counted and paid twice.
