@@ -54,6 +54,16 @@ fn run_edited(example: [u8], edits: [Edit]) -> CommandResult {
 
 type Edit = (Text, Text)
 
+// Returns the text of an example from just after `start` to the next `end`.
+fn between(example: [u8], start: Str, end: Str) -> Text {
+  text = example.utf8_lossy()
+  rest = text.cut_text(start).1 else panic("the example has no such text")
+  rest.cut_text(end).0
+}
+
+// This is for the Knysna example.
+fn max_cans(count: Int) -> Edit { (`"max_cans": 2`, "\"max_cans\": {count}") }
+
 // This is for an example that has no practice of its own.
 fn practice(fields: Str) -> Edit { (`"rates"`, `"practice": {` + fields + `}, "rates"`) }
 
@@ -304,10 +314,38 @@ test "a least reserve is bought once, and counts toward a refusal" with scenario
 
 test "fuel for a port with none is carried from the one before" with scenarios {
   with_tool(() => {
-    quoted = run_edited(knysna, [no_fuel_at_mossel_bay])
-    expect fuel_rows(quoted) == ["Cape Town 15 59 50 24 2 1,295.05", "Mossel Bay 24 - 20 4 0 0.00"]
-    expect rows(quoted).has("Fuel cans (2) 600.00")
-    expect rows(quoted).has("Estimated total 16,635.55")
+    quoted = run_edited(knysna, [no_fuel_at_mossel_bay, max_cans(3)])
+    expect fuel_rows(quoted) == ["Cape Town 15 69 50 34 3 1,514.55", "Mossel Bay 34 - 20 14 0 0.00"]
+    expect rows(quoted).has("Fuel cans (3) 900.00")
+    expect rows(quoted).has("Estimated total 17,155.05")
+
+    more =
+      run_edited(knysna, [no_fuel_at_mossel_bay, max_cans(3), practice(`"min_reserve_litres": 15`)])
+    expect buy_column(more) == "70, -"
+    expect rows(more).has("Estimated total 17,177.00")
+  })
+}
+
+// As one leg of 288 miles, this burns 120 L and needs 144.
+test "splitting a run without fuel into legs doesn't thin its reserve" with scenarios {
+  with_tool(() => {
+    legs = List.filled_by(6, leg => {
+      to = if leg == 5 { "Knysna" } else { "Bay {leg}" }
+      "\{\"to\": \"{to}\", \"miles\": 48, {speeds_json(6, 6, 100)}, \"fuel_on_sale\": {leg == 0}}"
+    })
+
+    six_legs: Edit = (between(knysna, `"legs": [`, "]"), legs.join(", "))
+    expect run_edited(knysna, [six_legs, max_cans(5)]) == stopped(
+      1,
+      "refused: legs 1 to 6 need 144 L of fuel with the reserve, "
+        + "but the tanks and permitted cans hold 140 L",
+    )
+
+    quoted = run_edited(knysna, [six_legs, max_cans(6)])
+    expect buy_column(quoted) == "129, -, -, -, -, -"
+    expect fuel_rows(quoted)[5] == "Bay 4 44 - 20 24 1 0.00"
+    expect rows(quoted).has("Fuel cans (6) 1,800.00")
+    expect rows(quoted).has("Estimated total 15,211.55")
   })
 }
 
@@ -316,10 +354,12 @@ test "fuel is carried past two ports in a row" with scenarios {
     quoted = run_edited(swakopmund, [
       no_fuel_before("Spencer Bay"),
       (`"fuel_per_litre": 24.50`, `"fuel_on_sale": false`),
+      practice("\"cheapest_fuel\": {each(false, true)}"),
     ])
-    expect buy_column(quoted) == "0, 76, -, -, 6"
-    expect rows(quoted).has("Fuel cans (3) 900.00")
-    expect rows(quoted).has("Estimated total 57,800.40")
+    expect buy_column(quoted) == "0, 96, -, -, 0"
+    expect fuel_rows(quoted)[3] == "Spencer Bay 44 - 20 24 0 0.00"
+    expect rows(quoted).has("Fuel cans (4) 1,200.00")
+    expect rows(quoted).has("Estimated total 58,407.70")
   })
 }
 
@@ -332,17 +372,16 @@ test "fuel that isn't on sale can't have a price" with scenarios {
 
 test "a run of legs is refused unless she can carry enough for them all" with scenarios {
   with_tool(() => {
-    one_can: Edit = (`"max_cans": 2`, `"max_cans": 1`)
-    expect run_edited(knysna, [no_fuel_at_mossel_bay, one_can]) == stopped(
+    expect run_edited(knysna, [no_fuel_at_mossel_bay]) == stopped(
       1,
-      "refused: legs 1 to 2 need 74 L of fuel with the reserve, "
-        + "but the tanks and permitted cans hold 60 L",
+      "refused: legs 1 to 2 need 84 L of fuel with the reserve, "
+        + "but the tanks and permitted cans hold 80 L",
     )
 
-    larger_tanks: Edit = (`"tank_litres": 40`, `"tank_litres": 54`)
-    quoted = run_edited(knysna, [no_fuel_at_mossel_bay, one_can, larger_tanks])
+    larger_tanks: Edit = (`"tank_litres": 40`, `"tank_litres": 64`)
+    quoted = run_edited(knysna, [no_fuel_at_mossel_bay, max_cans(1), larger_tanks])
     expect rows(quoted).has("Fuel cans (1) 300.00")
-    expect rows(quoted).has("Estimated total 16,335.55")
+    expect rows(quoted).has("Estimated total 16,555.05")
   })
 }
 
@@ -352,6 +391,16 @@ test "a first port with no fuel is refused unless enough is aboard" with scenari
       1,
       "refused: no fuel is sold at Cape Town, where the yacht needs 60 L but has 15 L",
     )
+    expect run_edited(knysna, [
+      no_fuel_before("Mossel Bay"),
+      no_fuel_at_mossel_bay,
+      (`"tank_litres": 40`, `"tank_litres": 80`),
+      (`"litres_aboard": 15`, `"litres_aboard": 80`),
+    ])
+      == stopped(
+        1,
+        "refused: no fuel is sold at Cape Town, where the yacht needs 84 L but has 80 L",
+      )
 
     quoted = run_edited(knysna, [
       no_fuel_before("Mossel Bay"),
