@@ -117,16 +117,21 @@ data Use { burn: Int, needed: Int }
 
 fn fuel_uses(trip: Delivery) -> List<Use> {
   Delivery { yacht, practice, .. } = trip
-  trip.legs.map(leg => {
+  var uses = List<Use>(), since_fuel = 0
+  for leg in trip.legs {
     // The engine uses share / 100 * rate / 100 litres in each hour's run.
     used = leg.miles * 10_000 * leg.motoring_percent * yacht.litres_per_hour.units
     burn = least(n => n * 10_000 * hourly_run(leg) >= used)
-    needed = least(n => {
-      n * 100 >= burn * (100 + practice.reserve_percent) and n - burn >= practice.min_reserve_litres
+    if leg.fuel_on_sale { since_fuel = 0 }
+    since_fuel += burn
+    reserve = least(n => {
+      n * 100 >= since_fuel * practice.reserve_percent and n >= practice.min_reserve_litres
     })
 
-    Use { burn, needed }
-  })
+    uses.push(Use { burn, needed: burn + reserve })
+  }
+
+  uses
 }
 
 fn lasts(litres: Int, legs: [Use]) -> Bool {

@@ -294,6 +294,7 @@ pub fn price(delivery: Delivery) -> Quote fails Refusal {
   claim if succeeds { rules.fuel_fits_and_lasts(delivery, result) }
   claim if succeeds { rules.litres_follow_the_legs(delivery, result) }
   claim if succeeds { rules.never_runs_dry(delivery, result) }
+  claim if succeeds { rules.reserve_covers_the_run(delivery, result) }
   claim if succeeds { rules.cans_are_just_enough(delivery, result) }
   claim if succeeds { rules.fuel_is_carried_over(delivery, result) }
   claim if succeeds { rules.no_fuel_is_bought_again(delivery, result) }

@@ -172,6 +172,19 @@ pub spec fn never_runs_dry(delivery: Delivery, quote: Quote) -> Bool {
   }
 }
 
+// However a run without fuel is cut into legs, each of them ends with her percentage of all that's
+// been burned on the run so far.
+pub spec fn reserve_covers_the_run(delivery: Delivery, quote: Quote) -> Bool {
+  lines_up(delivery, quote) and every last, leg in quote.legs {
+    every first in 0..=last {
+      burned = quote.legs[first..last + 1].sum(each => each.fuel.need.burn)
+      if every i in first + 1..=last { not delivery.legs[i].fuel_on_sale } {
+        leg.fuel.left_over * 100 >= burned * delivery.practice.reserve_percent
+      }
+    }
+  }
+}
+
 pub spec fn fuel_fits_and_lasts(delivery: Delivery, quote: Quote) -> Bool {
   every leg in quote.legs {
     leg.fuel.need.with_reserve
