@@ -16,6 +16,8 @@ There are no open questions.
 9. `fuel_on_sale`, `min_reserve_litres` and `cheapest_fuel` never change the fixed fee.
 10. No day of a journey home goes unpaid.
 11. `hours_home` never changes an expense.
+12. Every leg ends with at least `reserve_percent` of all that's been burned since the last port with
+    fuel, or the first port.
 
 ## Other rules
 - The hands' wages are part of the fixed fee, and she pays them out of it. What she buys from others
@@ -25,8 +27,8 @@ There are no open questions.
 - The reserve counts toward a refusal, so a leg can be refused although its bare burn would fit.
 - A day is a calendar day at the first port. Time zones are ignored, and any part of a day is paid
   and provisioned in full. Arriving at midnight doesn't start another day.
-- Hours at sea, hours for weather, litres burned and litres in reserve are each rounded up, leg by
-  leg. Money is never rounded.
+- Hours at sea, hours for weather and litres burned are each rounded up, leg by leg. Money is never
+  rounded.
 - Time in port and time allowed for weather are paid and provisioned, but burn no fuel, even on a leg
   that's all motoring.
 - The trip out to the yacht isn't priced, even for a hand who joins at a later port.
@@ -47,8 +49,8 @@ There are no open questions.
 - A port in `fares_home` has to be spelled exactly as in the leg. A missing fare is refused, so
   someone who lives where they leave needs a fare of 0.
 - Fuel that's left at the end stays with the yacht, and isn't credited.
-- Of the refusals for fuel, the first leg that needs too much by itself is reported ahead of a first
-  port with no fuel, and that ahead of the first run of legs that needs too much.
+- Of the refusals for fuel, the first leg whose own burn and reserve don't fit is reported ahead of a
+  first port with no fuel, and that ahead of the first run of legs that needs too much.
 - The yacht starts with no cans. They're bought once, enough for the leg that uses most.
 - No figure has an upper limit, but a delivery is refused if its arithmetic doesn't fit in 64 bits.
   That includes the litres for a run of legs to the next port with fuel or, with `cheapest_fuel`, to

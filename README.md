@@ -44,8 +44,11 @@ With `cheapest_fuel`, she buys so that fuel and cans together cost the least pos
 cheap plans she takes the one with the fewest cans, then the one that buys least at the first port,
 then least at the second, and so on. That choice never decides whether there's enough fuel.
 
-Each leg's reserve is `reserve_percent` of its burn or `min_reserve_litres`, whichever is more, even
-on a leg with no motoring. A reserve isn't burned, so the reserves of several legs don't add up.
+Each leg's reserve is `reserve_percent` of everything burned since the last port with fuel on sale, or
+the first port, including that leg. It's rounded up once, and is `min_reserve_litres` if that's more.
+A port with fuel starts the count again, even if she buys nothing there. A reserve isn't burned, so
+the reserves of several legs don't add up. A passage with no motoring only has a reserve if she gives
+`min_reserve_litres`.
 
 Time allowed for weather burns no fuel, even on a leg that's all motoring. The reserve is what covers
 it, so to carry more fuel for bad weather, raise `reserve_percent`. [NOTES.md](NOTES.md) has the finer
@@ -102,6 +105,8 @@ These hold for every quote that `price` returns ([src/rules.stet](src/rules.stet
 - Every leg starts with enough fuel for its motoring and its reserve, within the tanks and permitted
   cans. That motoring doesn't include the time allowed for weather. No spare can is bought, and no
   fuel is bought where none is sold.
+- Every leg ends with at least `reserve_percent` of all that's been burned since the last port with
+  fuel, or the first port.
 - Fuel left after a leg is carried over to the next, and no plan buys fewer litres in all. A plan is
   any choice of whole litres and cans that starts every leg with its burn and reserve, within the
   tanks and permitted cans, and buys only where fuel is sold ([src/passage.stet](src/passage.stet)).

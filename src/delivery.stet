@@ -81,7 +81,7 @@ pub data CrewRule { from_miles: Count, crew: Positive }
 pub data Practice {
   start_hour: HourOfDay = 8,      // when work starts on the first day
   weather_percent: Count = 20,    // of the time under way
-  reserve_percent: Count = 20,    // of the fuel that a leg should burn
+  reserve_percent: Count = 20,    // of the fuel burned since the last port that sells it
   min_reserve_litres: Count = 0,  // for any leg whose percentage comes to less
   cheapest_fuel: Bool = false,    // whether to buy ahead where that costs less
   crew_rules: List<CrewRule> = [  // in any order

@@ -28,26 +28,46 @@ pub spec fn litres_burned(leg: Leg, yacht: Yacht) -> Int {
   used.ceil_div(schedule.hourly_run(leg) * 100 * 100)
 }
 
-// The fewest litres that cover the burn and its reserve.
-pub spec fn litres_needed(leg: Leg, yacht: Yacht, practice: Practice) -> Int {
-  burn = litres_burned(leg, yacht)
-  max((burn * (100 + practice.reserve_percent)).ceil_div(100), burn + practice.min_reserve_litres)
+// What's been burned by the end of this leg, since the last port with fuel or the first port.
+pub spec fn burned_since_fuel(legs: [Leg], at: Int, yacht: Yacht) -> Int {
+  claim result >= 0
+
+  if not (0 <= at < legs.size) { return 0 }
+  earlier = if legs[at].fuel_on_sale { 0 } else { burned_since_fuel(legs, at - 1, yacht) }
+  earlier + litres_burned(legs[at], yacht)
 }
 
-pub fn need(leg: Leg, yacht: Yacht, practice: Practice) -> Need {
+pub spec fn litres_in_reserve(since_fuel: Int, practice: Practice) -> Int {
+  max((since_fuel * practice.reserve_percent).ceil_div(100), practice.min_reserve_litres)
+}
+
+// The fewest litres that cover this leg's burn and its reserve.
+pub spec fn litres_needed(delivery: Delivery, at: Int) -> Int {
+  Delivery { yacht, legs, practice, .. } = delivery
+  leg = legs.get(at) else return 0
+  litres_burned(leg, yacht) + litres_in_reserve(burned_since_fuel(legs, at, yacht), practice)
+}
+
+// `earlier` is what the legs before this one have burned since the last port with fuel.
+pub fn need(leg: Leg, earlier: Count, yacht: Yacht, practice: Practice) -> Need {
   claim succeeds or fails :too_large
   claim if succeeds { result.burn == litres_burned(leg, yacht) }
-  claim if succeeds { result.with_reserve == litres_needed(leg, yacht, practice) }
+  claim if succeeds {
+    result.with_reserve == result.burn + litres_in_reserve(earlier + result.burn, practice)
+  }
 
-  claim if ordinary.is_leg(leg) and ordinary.is_fuel_use(yacht, practice) {
-    succeeds and result.with_reserve <= ordinary.leg_litres
+  claim if ordinary.is_leg(leg)
+      and ordinary.is_fuel_use(yacht, practice)
+      and earlier <= 999 * ordinary.leg_burn {
+    succeeds and ordinary.is_need(result)
   }
 
   // This is miles / speed * share * rate, where the units' powers of ten cancel out. It doesn't use
   // the leg's sea hours, which have been rounded.
   scaled = multiply(multiply(leg.miles, leg.motoring_percent), yacht.litres_per_hour.units)
   burn = scaled.ceil_div(schedule.average_speed(leg))
-  reserve = max(percent_of(burn, practice.reserve_percent), practice.min_reserve_litres)
+  share = percent_of(add(earlier, burn), practice.reserve_percent)
+  reserve = max(share, practice.min_reserve_litres)
   Need { burn, with_reserve: add(burn, reserve) }
 }
 
@@ -59,7 +79,7 @@ pub spec fn is_passage_of(route: Passage, delivery: Delivery) -> Bool {
     and every i, stage in route.stages {
       leg = delivery.legs[i]
       stage.need.burn == litres_burned(leg, delivery.yacht)
-        and stage.need.with_reserve == litres_needed(leg, delivery.yacht, delivery.practice)
+        and stage.need.with_reserve == litres_needed(delivery, i)
         and stage.on_sale == leg.fuel_on_sale
         and stage.price == (leg.fuel_per_litre else delivery.rates.fuel_per_litre)
     }
@@ -72,11 +92,21 @@ pub fn passage_of(delivery: Delivery) -> Passage {
   claim if ordinary.is_delivery(delivery) { succeeds and ordinary.is_route(result) }
 
   Delivery { yacht, rates, practice, .. } = delivery
-  stages = delivery.legs.map(leg => Stage {
-    need: need(leg, yacht, practice),
-    on_sale: leg.fuel_on_sale,
-    price: leg.fuel_per_litre else rates.fuel_per_litre,
-  })
+  var stages = List<Stage>(), since_fuel: Count = 0
+  for at, leg in delivery.legs {
+    invariant since_fuel == burned_since_fuel(delivery.legs, at - 1, yacht)
+    invariant if ordinary.is_delivery(delivery) { since_fuel <= at * ordinary.leg_burn }
+
+    if leg.fuel_on_sale { since_fuel = 0 }
+    stage = Stage {
+      need: need(leg, since_fuel, yacht, practice),
+      on_sale: leg.fuel_on_sale,
+      price: leg.fuel_per_litre else rates.fuel_per_litre,
+    }
+
+    since_fuel = add(since_fuel, stage.need.burn)
+    stages.push(stage)
+  }
 
   Passage { yacht, from: delivery.from, stages, can_price: rates.fuel_can }
 }

@@ -14,19 +14,29 @@ fn sailing(litres: [(Count, Count)], yacht: Yacht, no_fuel: [Int] = []) -> Passa
 
 test "only the hours under engine burn fuel" {
   leg = Leg { to: "Knysna", miles: 240, sail_knots: 5, motor_knots: 7, motoring_percent: 50 }
-  expect need(leg, sloop, Practice {}) == Need { burn: 50, with_reserve: 60 }
-  expect need(Leg { ..leg, miles: 241 }, sloop, Practice {}) == Need { burn: 51, with_reserve: 62 }
-  expect need(Leg { ..leg, motoring_percent: 0 }, sloop, Practice {})
+  expect need(leg, 0, sloop, Practice {}) == Need { burn: 50, with_reserve: 60 }
+  expect need(Leg { ..leg, miles: 241 }, 0, sloop, Practice {})
+    == Need { burn: 51, with_reserve: 62 }
+  expect need(Leg { ..leg, motoring_percent: 0 }, 0, sloop, Practice {})
     == Need { burn: 0, with_reserve: 0 }
 }
 
 test "a leg's reserve is its percentage or the least reserve, whichever is more" {
   leg = Leg { to: "Knysna", miles: 240, sail_knots: 5, motor_knots: 7, motoring_percent: 50 }
-  expect need(leg, sloop, Practice { min_reserve_litres: 9 }).with_reserve == 60
-  expect need(leg, sloop, Practice { min_reserve_litres: 11 }).with_reserve == 61
-  expect need(Leg { ..leg, motoring_percent: 0 }, sloop, Practice { min_reserve_litres: 9 })
+  expect need(leg, 0, sloop, Practice { min_reserve_litres: 9 }).with_reserve == 60
+  expect need(leg, 0, sloop, Practice { min_reserve_litres: 11 }).with_reserve == 61
+  expect need(Leg { ..leg, motoring_percent: 0 }, 0, sloop, Practice { min_reserve_litres: 9 })
     == Need { burn: 0, with_reserve: 9 }
-  expect need(leg, sloop, Practice { min_reserve_litres: Int.max_value() }) fails :too_large
+  expect need(leg, 0, sloop, Practice { min_reserve_litres: Int.max_value() }) fails :too_large
+}
+
+test "the percentage is of the earlier legs' burn too, and is rounded up once" {
+  leg = Leg { to: "Knysna", miles: 241, sail_knots: 5, motor_knots: 7, motoring_percent: 50 }
+  expect need(leg, 49, sloop, Practice {}) == Need { burn: 51, with_reserve: 71 }
+  expect need(leg, 50, sloop, Practice {}) == Need { burn: 51, with_reserve: 72 }
+  expect need(Leg { ..leg, motoring_percent: 0 }, 50, sloop, Practice {})
+    == Need { burn: 0, with_reserve: 10 }
+  expect need(leg, Int.max_value(), sloop, Practice {}) fails :too_large
 }
 
 test "a reserve that wasn't burned goes toward the next leg" {

@@ -2,7 +2,7 @@
 // too large. They aren't limits: a delivery beyond them is still priced if its arithmetic fits.
 import ./amounts { Price }
 import ./delivery { Delivery, Leg, Practice, Yacht }
-import ./passage { Passage }
+import ./passage { Need, Passage }
 
 pub spec fn is_price(price: Price) -> Bool { price <= 1_000_000 }
 
@@ -42,15 +42,20 @@ pub spec fn is_delivery(delivery: Delivery) -> Bool {
 }
 
 // These follow from the figures above, and are what the proof passes from one step to the next.
-pub const leg_hours = 130_000      // 30,000 at sea, three times that for weather and 10,000 in port
-pub const leg_litres = 12_000_000  // 100 for each hour at sea, and three times that in reserve
-pub const days = 6_000_000         // for 1,000 such legs
-pub const passage_litres = 1000 * leg_litres
+pub const leg_hours = 130_000  // 30,000 at sea, three times that for weather and 10,000 in port
+pub const leg_burn = 3_000_000  // 100 litres for each hour at sea
+pub const days = 6_000_000  // for 1,000 such legs
+pub const reserve_litres = 3 * 1000 * leg_burn  // after all of them, with no fuel on the way
+pub const passage_litres = 1000 * leg_burn + reserve_litres
+
+pub spec fn is_need(need: Need) -> Bool {
+  need.burn <= leg_burn and need.with_reserve <= need.burn + reserve_litres
+}
 
 pub spec fn is_route(route: Passage) -> Bool {
-  route.stages.size <= 1000 and is_price(route.can_price) and every stage in route.stages {
-    stage.need.with_reserve <= leg_litres and is_price(stage.price)
-  }
+  route.stages.size <= 1000
+    and is_price(route.can_price)
+    and every stage in route.stages { is_need(stage.need) and is_price(stage.price) }
 }
 
 // The pay aboard, the travel pay and each of the five expenses come to at most this many cents, so

@@ -71,6 +71,10 @@ proof fn is_workable_too(a: Delivery, b: Delivery) {
     }
   }
 
+  prove every i in 0..a.legs.size { fuel.litres_needed(a, i) == fuel.litres_needed(b, i) } by {
+    same_burn(a, b, i)
+  }
+
   if fuel.passage_of(a) returns first and fuel.passage_of(b) returns second {
     same_passage(a, b, first, second)
   }
@@ -162,6 +166,18 @@ proof fn same_passage(a: Delivery, b: Delivery, first: Passage, second: Passage)
   require are_alike(a, b) or differ_only_in_hours_home(a, b)
   require fuel.is_passage_of(first, a) and fuel.is_passage_of(second, b)
   claim first == second
+
+  prove every i in 0..a.legs.size { fuel.litres_needed(a, i) == fuel.litres_needed(b, i) } by {
+    same_burn(a, b, i)
+  }
+}
+
+proof fn same_burn(a: Delivery, b: Delivery, leg: Int) {
+  require are_alike(a, b) or differ_only_in_hours_home(a, b)
+  claim fuel.burned_since_fuel(a.legs, leg, a.yacht) == fuel.burned_since_fuel(b.legs, leg, b.yacht)
+  claim fuel.litres_needed(a, leg) == fuel.litres_needed(b, leg)
+
+  if leg > 0 { same_burn(a, b, leg - 1) }
 }
 
 spec fn is_crewed(trip: Delivery, priced: Quote) -> Bool {

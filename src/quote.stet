@@ -294,7 +294,10 @@ pub fn price(delivery: Delivery) -> Quote fails Refusal {
   claim if succeeds { rules.fuel_fits_and_lasts(delivery, result) }
   claim if succeeds { rules.litres_follow_the_legs(delivery, result) }
   claim if succeeds { rules.never_runs_dry(delivery, result) }
-  claim if succeeds { rules.reserve_covers_the_run(delivery, result) }
+  claim if succeeds { rules.reserve_covers_the_run(delivery, result) } by {
+    rules.reserves_cover_every_run(delivery, result)
+  }
+
   claim if succeeds { rules.cans_are_just_enough(delivery, result) }
   claim if succeeds { rules.fuel_is_carried_over(delivery, result) }
   claim if succeeds { rules.no_fuel_is_bought_again(delivery, result) }
@@ -317,8 +320,8 @@ pub fn price(delivery: Delivery) -> Quote fails Refusal {
 
   // These keep the proof that the delivery is workable short.
   proof fuel.more_cans_hold_more(yacht, fuel.cans_to_buy(stops), yacht.max_cans)
-  prove every i, leg in delivery.legs {
-    fuel.litres_needed(leg, yacht, practice) == route.stages[i].need.with_reserve
+  prove every i in 0..delivery.legs.size {
+    fuel.litres_needed(delivery, i) == route.stages[i].need.with_reserve
       and route.stages[i].need.with_reserve <= passage.capacity(yacht)
   }
 

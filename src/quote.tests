@@ -74,6 +74,12 @@ test "a leg that's all sailing needs no motoring speed" {
   expect quote.fixed_fee == 14_000 and quote.expenses.total == 4225.50 and quote.total == 18_225.50
 }
 
+test "a port with fuel starts the reserve's count again, even if she buys nothing there" {
+  var trip = to_knysna()
+  trip.yacht = Yacht { ..trip.yacht, tank_litres: 74, litres_aboard: 74 }
+  expect price(trip).legs.map(leg => (leg.fuel.bought, leg.fuel.left_over)) == [(0, 24), (0, 4)]
+}
+
 test "a hand who joins later stays aboard for a leg that requires fewer" {
   var trip = to_knysna()
   trip.legs = [("Hout Bay", 20), ("Mossel Bay", 230), ("Sedgefield", 40), ("Knysna", 200)].map(
@@ -186,4 +192,9 @@ test "the dearest ordinary delivery is priced" {
   // They leave at 15:00, so 1,000 hours reach into 42 more days.
   for edit hand in trip.crew { hand.hours_home["Knysna"] = 1000 }
   expect price(trip).fixed_fee == Money(1_000_000 * (days + 100 * 42))
+
+  // With fuel only at the first port, the last leg's reserve is three times the whole burn.
+  for edit later in trip.legs[1..] { later.fuel_on_sale = false }
+  trip.yacht.max_cans = 12_000_000_000
+  expect price(trip).legs[999].fuel.left_over == 9_000_000_000
 }

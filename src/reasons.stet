@@ -35,7 +35,7 @@ pub spec fn is_true(refusal: Refusal, delivery: Delivery) -> Bool {
           and any i, leg in legs { leg.to == from and leaves_after(delivery, place, i) }
       }
     :too_much_fuel(leg, needed, capacity) => leg < legs.size
-      and needed == fuel.litres_needed(legs[leg], yacht, practice)
+      and needed == fuel.litres_needed(delivery, leg)
       and capacity == passage.capacity(yacht)
       and needed > capacity
     :too_far_between_fuel(_, _, _, _) | :no_fuel_at_start(_, _, _) =>
@@ -61,7 +61,7 @@ pub spec fn is_workable(delivery: Delivery) -> Bool {
   crew.are_distinct(delivery.crew) and not has_no_fuel_plan(delivery) and every i, leg in legs {
     crew.is_covered(leg.miles, practice.crew_rules)
       and not crew.is_needed(delivery.crew.size, leg, practice.crew_rules)
-      and fuel.litres_needed(leg, yacht, practice) <= passage.capacity(yacht)
+      and fuel.litres_needed(delivery, i) <= passage.capacity(yacht)
       and every place, person in delivery.crew {
         if leaves_after(delivery, place, i) { person.fares_home.has(leg.to) }
       }

@@ -1,4 +1,7 @@
 // The rules in NOTES.md, stated about a finished quote. `quote.price` claims each of them.
+
+part proofs/rules
+
 import ./crew
 import ./delivery { Delivery, Person }
 import ./fuel
@@ -158,7 +161,7 @@ pub spec fn litres_follow_the_legs(delivery: Delivery, quote: Quote) -> Bool {
   lines_up(delivery, quote) and every i, leg in delivery.legs {
     need = quote.legs[i].fuel.need
     need.burn == fuel.litres_burned(leg, delivery.yacht)
-      and need.with_reserve == fuel.litres_needed(leg, delivery.yacht, delivery.practice)
+      and need.with_reserve == fuel.litres_needed(delivery, i)
   }
 }
 

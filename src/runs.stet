@@ -23,7 +23,8 @@ pub spec fn is_from(run: Run, leg: Int, route: Passage, target: Target) -> Bool 
       not ends_run(route.stages[leg], route.stages[later], target)
     }
     and if ordinary.is_route(route) {
-      run.need.with_reserve <= (run.end - leg) * ordinary.leg_litres
+      run.need.with_reserve <= run.need.burn + ordinary.reserve_litres
+        and run.need.burn <= (run.end - leg) * ordinary.leg_burn
     }
 }
 

@@ -59,6 +59,11 @@ expect_line out '^Total fixed fee +250,000\.00$'
 expect_line out '^  Fuel +600,002\.00$'
 expect_line out '^Estimated total +900,005\.00$'
 
+# With no fuel after the first port, the reserve is 20% of all 600,000 litres.
+delivery 100000 720000 | sed 's/100},{/&"fuel_on_sale": false, /g' > delivery.json
+expect_exit 0
+expect_line out '^  Fuel +720,000\.00$'
+
 # With room for it, in the tanks or in free cans, all of the fuel is bought at the first port.
 delivery 100000 1000000000 | with_rising_prices 0 > delivery.json
 expect_exit 0

@@ -73,7 +73,7 @@ proof fn purchases_are_small(route: Passage, ahead: [Run], cans: Int, stops: [Fu
   require ordinary.is_route(route)
 
   spec bought = stops[..end].sum(stop => stop.bought)
-  claim route.burned(end) <= end * ordinary.leg_litres
+  claim route.burned(end) <= end * ordinary.leg_burn
   claim route.yacht.litres_aboard + bought
     == route.burned(end) + left_after(stops[..end], route.yacht)
   claim bought <= ordinary.passage_litres
