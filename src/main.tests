@@ -506,8 +506,42 @@ test "only the journey from the port where they leave counts" with scenarios {
       == ["Aisha, 2 travel days at 800.00 1,600.00", "Total fixed fee 40,700.00"]
     expect rows(quoted).has("Provisions 5,580.00")
     expect rows(quoted).has("Estimated total 59,448.85")
+  })
+}
+
+test "someone with hours home needs them from the port where they leave" with scenarios {
+  with_tool(() => {
     expect run_edited(swakopmund, [hours_home("Aisha", `"Lüderitz": 14`)])
+      == stopped(1, "refused: Aisha leaves at Walvis Bay, but has no hours home from there")
+    expect run_edited(knysna, [
+      (`"Knysna": 700`, `"Knysna": 700, "Knysa": 700`),
+      hours_home("Thandi", `"Knysa": 8`),
+    ]) == stopped(1, "refused: Thandi leaves at Knysna, but has no hours home from there")
+  })
+}
+
+test "hours of 0, no hours at all, or those of someone who stays ashore will do" with scenarios {
+  with_tool(() => {
+    change: Edit = each(
+      hours_home("Aisha", `"Lüderitz": 14, "Walvis Bay": 0`),
+      hours_home("Aisha", ""),
+      (`"Sipho"`, `"Sipho", "fares_home": {"Saldanha": 250}, "hours_home": {"Saldanha": 3}`),
+    )
+
+    expect run_edited(swakopmund, [change])
       == CommandResult { stdout: swakopmund_quote.utf8_lossy() }
+  })
+}
+
+test "a missing crew rule, or their own fare, is reported ahead of missing hours" with scenarios {
+  with_tool(() => {
+    elsewhere = hours_home("Aisha", `"Lüderitz": 14`)
+    expect run_edited(swakopmund, [elsewhere, (`"Walvis Bay": 2750, `, "")])
+      == stopped(1, "refused: Aisha leaves at Walvis Bay, but has no fare home from there")
+    expect run_edited(swakopmund, [
+      elsewhere,
+      practice(`"crew_rules": [{"from_miles": 60, "crew": 3}]`),
+    ]) == stopped(1, "refused: no crew rule covers leg 5; add one with from_miles of 20 or less")
   })
 }
 
