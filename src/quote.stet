@@ -290,6 +290,7 @@ pub fn price(delivery: Delivery) -> Quote fails Refusal {
   claim if succeeds { rules.no_day_is_unpaid(delivery, result) }
   claim if succeeds { rules.travel_days_follow_the_journey(delivery, result) }
   claim if succeeds { rules.no_travel_day_is_unpaid(delivery, result) }
+  claim if succeeds { rules.no_journey_is_guessed(delivery, result) }
   claim if succeeds { rules.hours_follow_the_legs(delivery, result) }
   claim if succeeds { rules.fuel_fits_and_lasts(delivery, result) }
   claim if succeeds { rules.litres_follow_the_legs(delivery, result) }

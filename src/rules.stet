@@ -146,6 +146,14 @@ pub spec fn no_travel_day_is_unpaid(delivery: Delivery, quote: Quote) -> Bool {
   }
 }
 
+// Whoever sails and gave any hours home is quoted with those from the port where they leave.
+pub spec fn no_journey_is_guessed(delivery: Delivery, quote: Quote) -> Bool {
+  lines_up(delivery, quote) and every place, member in quote.crew {
+    hours_home = delivery.crew[place].hours_home
+    hours_home.is_empty() or hours_home.has(delivery.legs[member.stint.last_leg].to)
+  }
+}
+
 // The clock runs from the start hour without a gap, and gives each leg just the hours that it
 // takes.
 pub spec fn hours_follow_the_legs(delivery: Delivery, quote: Quote) -> Bool {
