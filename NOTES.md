@@ -18,6 +18,7 @@ There are no open questions.
 11. `hours_home` never changes an expense.
 12. Every leg ends with at least `reserve_percent` of all that's been burned since the last port with
     fuel, or the first port.
+13. Nobody who sails and has `hours_home` is quoted without their hours from the port where they leave.
 
 ## Other rules
 - The hands' wages are part of the fixed fee, and she pays them out of it. What she buys from others

@@ -29,11 +29,14 @@ speeds must be given, but one that isn't used may be 0: `sail_knots` when `motor
 and `motor_knots` when it's 0.
 
 `hours_home` gives the hours that someone's journey home takes, as in `{"Grenada": 40}`. Only the port
-where they leave counts, and if it isn't given, the journey takes 0 hours. A port that's in their
-`hours_home` but not in their `fares_home` is wrong input. The journey starts as their last leg ends.
-Each calendar day that it reaches after their last day aboard is a travel day, which is paid in full
-at their day rate and isn't provisioned. Getting home at midnight doesn't start another day. Anyone
-with travel days has a second line in the fixed fee, such as `Thandi, 2 travel days at 2,200.00`.
+where they leave counts. If someone who sails has any `hours_home`, but none from that port, the
+delivery is refused. Hours of 0 count as given, and with no `hours_home` they get no travel pay. A port
+that's in their `hours_home` but not in their `fares_home` is wrong input.
+
+The journey starts as their last leg ends. Each calendar day that it reaches after their last day
+aboard is a travel day, which is paid in full at their day rate and isn't provisioned. Getting home at
+midnight doesn't start another day. Anyone with travel days has a second line in the fixed fee, such
+as `Thandi, 2 travel days at 2,200.00`.
 
 At each port with fuel she buys the least that lets every leg, as far as the next such port or the
 end, start with its burn and its reserve. The delivery is refused if she can't carry that much, or if
@@ -100,8 +103,8 @@ These hold for every quote that `price` returns ([src/rules.stet](src/rules.stet
 - No name is listed twice, and each person is paid one day's rate for each date from their first hour
   aboard to their last. That covers every hour of every leg that they sail.
 - Each day of a journey home is paid once at the person's day rate, either as their last day aboard or
-  as a travel day. That's for the hours in their `hours_home` from the port where they leave, so if
-  that port is left out, they get no travel pay. Only days aboard are provisioned.
+  as a travel day. That's for the hours in their `hours_home` from the port where they leave, and
+  nobody who has any `hours_home` is quoted without those. Only days aboard are provisioned.
 - Every leg starts with enough fuel for its motoring and its reserve, within the tanks and permitted
   cans. That motoring doesn't include the time allowed for weather. No spare can is bought, and no
   fuel is bought where none is sold.
@@ -120,10 +123,12 @@ These hold for every quote that `price` returns ([src/rules.stet](src/rules.stet
 These hold of refusals ([src/reasons.stet](src/reasons.stet)):
 
 - A delivery is refused if no crew rule covers a leg, if a leg needs more crew than are listed, if
-  there's no plan for the fuel, if a name is listed twice, or if a fare that's needed is missing.
+  there's no plan for the fuel, if a name is listed twice, or if a fare or hours home that are needed
+  are missing.
 - It's only refused for fuel if there's no plan, with or without `cheapest_fuel`.
-- A refusal for want of a crew rule names the first leg that has none. A missing fare is only reported
-  if every leg has a crew rule.
+- A refusal for want of a crew rule names the first leg that has none. A missing fare or missing
+  hours are only reported if every leg has a crew rule, and missing hours only if that person has
+  their fare.
 - The reason that's given is true, down to its leg, names and figures. For "too large", it's only
   proved that the delivery is beyond the sizes below.
 - Any other delivery is priced, unless it's refused as too large. That never happens within the sizes

@@ -61,9 +61,9 @@ pub data Person {
   name: Name,
   day_rate: Price,
   fares_home: Map<Text, Price> = Map(),  // by the port that they might leave at
-  hours_home: Map<Text, Count> = Map(),  // that the journey takes, and 0 from any other port
+  hours_home: Map<Text, Count> = Map(),  // that the journey takes, or empty for no travel pay
 }
-  // Otherwise a misspelled port would be taken for a journey of 0 hours, and lose them pay.
+  // Nobody can leave at a port that they have no fare from, so such a port is likely misspelled.
   where hours_home.all((from, _) => fares_home.has(from)),
     "has a port in hours_home that isn't in fares_home"
 

@@ -98,6 +98,17 @@ fn Sample.hours_home(self, place: Size) -> Map<Text, Count> {
   by_port
 }
 
+// Drawn hours often leave a port out, so this gives 0 there to whoever has any.
+fn with_all_hours(take trip: Delivery) -> Delivery {
+  var filled = trip
+  for edit person in filled.crew {
+    if person.hours_home.is_empty() { continue }
+    for port in person.fares_home.keys() { _ = person.hours_home.get_or_insert(port, 0) }
+  }
+
+  filled
+}
+
 type Outcome =
   | priced(fee: Money, expenses: Money, days: List<Int>, travel_days: List<Int>, bought: List<Int>)
   | refused(Refusal)
@@ -253,7 +264,7 @@ fn modeled(trip: Delivery) -> Outcome {
   if practice.cheapest_fuel { bought = cheapest_purchases(trip) }
   var hour: Int = practice.start_hour
   var expenses: Money = trip.port_fee + fuel_and_cans(trip, bought), worked = Set<(Int, Int)>()
-  var travelled = Set<(Int, Int)>()
+  var travelled = Set<(Int, Int)>(), lacking = List<(Int, Text)>()
   for i, leg in trip.legs {
     at_sea = least(hours => hours * hourly_run(leg) >= leg.miles * 10_000)
     weather =
@@ -267,6 +278,10 @@ fn modeled(trip: Delivery) -> Outcome {
 
         if not is_needed_later {
           expenses += person.fares_home.get(leg.to) else panic("all have fares")
+          if person.hours_home.size > 0 and not person.hours_home.has(leg.to) {
+            lacking.push((place, leg.to))
+          }
+
           for passed in 0..(person.hours_home.get(leg.to) else 0) {
             _ = travelled.add((place, (hour + leg.port_hours + at_sea + weather + passed) / 24))
           }
@@ -276,6 +291,10 @@ fn modeled(trip: Delivery) -> Outcome {
 
     hour += leg.port_hours + at_sea + weather
     expenses += leg.port_fee
+  }
+
+  if lacking.min() is some((place, port)) {
+    return :refused(:no_hours_home(trip.crew[place].name, port))
   }
 
   var fee: Money = 0, days = List.filled(trip.crew.size, 0)
@@ -310,10 +329,13 @@ test "a quote, or its refusal, matches the model" (sample: Sample) {
   // Drawn rules often leave a leg out, so this lets those passages be priced too.
   trip.practice.crew_rules.push(CrewRule { from_miles: 0, crew: 1 })
   expect quoted(trip) == modeled(trip)
+
+  trip = with_all_hours(trip)
+  expect quoted(trip) == modeled(trip)
 }
 
 test "a speed that isn't used changes nothing, even if it's 0 or huge" (sample: Sample) {
-  var trip = sample.delivery()
+  var trip = with_all_hours(sample.delivery())
   trip.practice.crew_rules.push(CrewRule { from_miles: 0, crew: 1 })
   for edit leg in trip.legs { leg.motoring_percent = leg.motoring_percent % 2 * 100 }
   expected = modeled(trip)
@@ -328,7 +350,7 @@ test "a speed that isn't used changes nothing, even if it's 0 or huge" (sample: 
 }
 
 test "the fuel settings don't change the fixed fee" (sample: Sample) {
-  var trip = sample.delivery()
+  var trip = with_all_hours(sample.delivery())
   trip.practice.crew_rules = [CrewRule { from_miles: 0, crew: 2 }]
   trip.yacht.max_cans = Int.max_value()
   trip.legs[0].fuel_on_sale = true
@@ -340,7 +362,7 @@ test "the fuel settings don't change the fixed fee" (sample: Sample) {
 }
 
 test "hours_home doesn't change an expense" (sample: Sample) {
-  var trip = sample.delivery()
+  var trip = with_all_hours(sample.delivery())
   trip.practice.crew_rules = [
     CrewRule { from_miles: 0, crew: 2 },
     CrewRule { from_miles: 100, crew: 3 },

@@ -71,7 +71,16 @@ fn engage(delivery: Delivery, timings: [Timing], place: Size, stint: Stint) -> C
 
   person = delivery.crew[place]
   leaves_at = delivery.legs[stint.last_leg].to
-  hours_home = person.hours_home.get(leaves_at) else 0
+  pay = cost_of(stint.days(), person.day_rate)
+  provisions = cost_of(stint.days(), delivery.rates.provisions_per_day)
+  fare_home =
+    person.fares_home.get(leaves_at) else fail Refusal.no_fare_home(person.name, leaves_at)
+  hours_home = if person.hours_home.is_empty() {
+    0
+  } else {
+    person.hours_home.get(leaves_at) else fail Refusal.no_hours_home(person.name, leaves_at)
+  }
+
   travel_days = schedule.travel_days(timings[stint.last_leg], hours_home)
   CrewMember {
     name: person.name,
@@ -79,12 +88,11 @@ fn engage(delivery: Delivery, timings: [Timing], place: Size, stint: Stint) -> C
     leaves_at,
     stint,
     day_rate: person.day_rate,
-    pay: cost_of(stint.days(), person.day_rate),
+    pay,
     travel_days,
     travel_pay: cost_of(travel_days, person.day_rate),
-    provisions: cost_of(stint.days(), delivery.rates.provisions_per_day),
-    fare_home: person.fares_home.get(leaves_at)
-      else fail Refusal.no_fare_home(person.name, leaves_at),
+    provisions,
+    fare_home,
   }
 }
 
@@ -92,19 +100,20 @@ fn engage_crew(delivery: Delivery, timings: [Timing], stints: [Stint]) -> List<C
   require timings.size == delivery.legs.size and stints.size <= delivery.crew.size
   proved require every stint in stints { stint.last_leg < delivery.legs.size }
   claim if fails refusal {
-    refusal is :too_large
-      or (refusal is :no_fare_home(name, from) and any place, stint in stints {
-        name == delivery.crew[place].name
-          and from == delivery.legs[stint.last_leg].to
-          and not delivery.crew[place].fares_home.has(from)
-      })
+    refusal is :too_large or any place, stint in stints {
+      reasons.is_lacking(refusal, delivery.crew[place], delivery.legs[stint.last_leg].to)
+    }
   }
 
   spec is_ordinary = ordinary.is_delivery(delivery)
     and every stint in stints { stint.last_day <= ordinary.days }
     and every timing in timings { timing.end <= ordinary.days * 24 }
   claim if is_ordinary {
-    if succeeds { costs_are_small(result) } else { fails :no_fare_home(_, _) }
+    if succeeds {
+      costs_are_small(result)
+    } else {
+      fails :no_fare_home(_, _) | :no_hours_home(_, _)
+    }
   }
 
   claim if succeeds { result.map(member => member.stint) == stints }
@@ -131,7 +140,8 @@ fn engage_crew(delivery: Delivery, timings: [Timing], stints: [Stint]) -> List<C
     every place, member in result {
       end = timings[member.stint.last_leg].end
       hours = delivery.crew[place].hours_home.get(member.leaves_at) else 0
-      member.travel_days == (end + hours - 1) / 24 - (end - 1) / 24
+      reasons.has_hours(delivery.crew[place], member.leaves_at)
+        and member.travel_days == (end + hours - 1) / 24 - (end - 1) / 24
         and member.travel_pay == delivery.crew[place].day_rate * member.travel_days
     }
   }

@@ -111,6 +111,12 @@ test "a missing fare isn't taken to be free" {
   expect price(trip) fails :no_fare_home("Aisha", "Mossel Bay")
 }
 
+test "missing hours aren't taken to be 0" {
+  var trip = to_knysna()
+  trip.crew[2].hours_home["Knysna"] = 30
+  expect price(trip) fails :no_hours_home("Aisha", "Mossel Bay")
+}
+
 // Aisha leaves at 08:00, with 16 hours of a paid day left.
 test "travel days and their pay are given apart from the pay aboard" {
   (hours, days) = each((0, 0), (1, 0), (16, 0), (17, 1), (40, 1), (41, 2))
@@ -130,6 +136,7 @@ test "a journey whose hours or pay don't fit is refused" {
 test "a huge journey that nobody makes isn't too large" {
   var trip = to_knysna()
   trip.crew[3].fares_home["Knysna"] = 600
+  trip.crew[2].hours_home["Mossel Bay"] = 0
   for place in [2, 3] { trip.crew[place].hours_home["Knysna"] = Int.max_value() }
   expect price(trip) == price(to_knysna())
 }

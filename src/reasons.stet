@@ -1,6 +1,6 @@
 // When a delivery may be refused, stated from what was entered. `quote.price` claims these.
 import ./crew
-import ./delivery { Delivery }
+import ./delivery { Delivery, Person }
 import ./fuel
 import ./ordinary
 import ./passage
@@ -16,6 +16,21 @@ pub spec fn leaves_after(delivery: Delivery, place: Int, last_leg: Int) -> Bool 
     }
 }
 
+pub spec fn has_hours(person: Person, port: Str) -> Bool {
+  person.hours_home.is_empty() or person.hours_home.has(port)
+}
+
+// The refusal names this person and port, and the first thing that they lack to go home from there.
+pub spec fn is_lacking(refusal: Refusal, person: Person, port: Str) -> Bool {
+  has_fare = person.fares_home.has(port)
+  match refusal {
+    :no_fare_home(name, from) => name == person.name and from == port and not has_fare
+    :no_hours_home(name, from) =>
+      name == person.name and from == port and has_fare and not has_hours(person, port)
+    else => false
+  }
+}
+
 // What the refusal says is so, down to its names and figures.
 pub spec fn is_true(refusal: Refusal, delivery: Delivery) -> Bool {
   Delivery { yacht, legs, practice, .. } = delivery
@@ -28,11 +43,11 @@ pub spec fn is_true(refusal: Refusal, delivery: Delivery) -> Bool {
       and listed < required
     :listed_twice(name) => crew.is_listed_twice(name, people)
     // Who leaves where isn't known until every leg has a rule.
-    :no_fare_home(name, from) => crew.are_covered(legs, practice.crew_rules)
+    :no_fare_home(_, _) | :no_hours_home(_, _) => crew.are_covered(legs, practice.crew_rules)
       and any place, person in people {
-        person.name == name
-          and not person.fares_home.has(from)
-          and any i, leg in legs { leg.to == from and leaves_after(delivery, place, i) }
+        any i, leg in legs {
+          leaves_after(delivery, place, i) and is_lacking(refusal, person, leg.to)
+        }
       }
     :too_much_fuel(leg, needed, capacity) => leg < legs.size
       and needed == fuel.litres_needed(delivery, leg)
@@ -55,7 +70,7 @@ pub spec fn has_no_fuel_plan(delivery: Delivery) -> Bool {
   fuel.passage_of(delivery) returns route and not route.has_plan()
 }
 
-// Every leg can be crewed and fuelled, and everyone who's needed can get home.
+// Every leg can be crewed and fuelled, and everyone who's needed has a way home that can be priced.
 pub spec fn is_workable(delivery: Delivery) -> Bool {
   Delivery { yacht, legs, practice, .. } = delivery
   crew.are_distinct(delivery.crew) and not has_no_fuel_plan(delivery) and every i, leg in legs {
@@ -63,7 +78,9 @@ pub spec fn is_workable(delivery: Delivery) -> Bool {
       and not crew.is_needed(delivery.crew.size, leg, practice.crew_rules)
       and fuel.litres_needed(delivery, i) <= passage.capacity(yacht)
       and every place, person in delivery.crew {
-        if leaves_after(delivery, place, i) { person.fares_home.has(leg.to) }
+        if leaves_after(delivery, place, i) {
+          person.fares_home.has(leg.to) and has_hours(person, leg.to)
+        }
       }
   }
 }

@@ -6,6 +6,7 @@ pub type Refusal =
   | too_few_crew(leg: Size, required: Int, listed: Int)
   | listed_twice(name: Text)
   | no_fare_home(name: Text, from: Text)
+  | no_hours_home(name: Text, from: Text)                 // though they have some from other ports
   | too_much_fuel(leg: Size, needed: Int, capacity: Int)  // in litres
   | too_far_between_fuel(first_leg: Size, last_leg: Size, needed: Int, capacity: Int)
   | no_fuel_at_start(port: Text, needed: Int, aboard: Int)
@@ -20,6 +21,7 @@ pub Refusal is Shown {
         "leg {leg + 1} needs a crew of {required}, but the crew list has {listed}"
       :listed_twice(name) => "{name} is on the crew list twice"
       :no_fare_home(name, from) => "{name} leaves at {from}, but has no fare home from there"
+      :no_hours_home(name, from) => "{name} leaves at {from}, but has no hours home from there"
       :too_much_fuel(leg, needed, capacity) => {
         "leg {leg + 1} needs {needed} L of fuel with its reserve, "
           + "but the tanks and permitted cans hold {capacity} L"
