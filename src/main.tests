@@ -572,12 +572,54 @@ test "a port in hours_home has to be in that person's own fares_home" with scena
   with_tool(() => {
     (example, name, place, entries) = each(
       (knysna, "Thandi", 0, `"Knysa": 8`),
-      (knysna, "Thandi", 0, `"knysna": 8`),
       (knysna, "Thandi", 0, `"Knysna": 8, "Mossel Bay": 0`),  // Only Aisha has that fare.
       (swakopmund, "Sipho", 3, `"Swakopmund": 8`),            // He doesn't sail.
     )
 
     expect run_edited(example, [hours_home(name, entries)])
       == stopped(2, "\"crew[{place}]\": has a port in hours_home that isn't in fares_home")
+  })
+}
+
+test "an invisible character after a port doesn't lose a fare" with scenarios {
+  with_tool(() => {
+    quoted = run_edited(swakopmund, [(`"to": "Swakopmund"`, `"to": "Swakopmund\u200b"`)])
+    expect rows(quoted).has("Estimated total 57,848.85")
+  })
+}
+
+test "an accent that's typed another way doesn't lose a fare" with scenarios {
+  with_tool(() => {
+    quoted = run_edited(swakopmund, [
+      (between(swakopmund, `"port_fee": 500}`, "]"), ""),
+      (`"Swakopmund": 3200`, `"Lu\u0308deritz": 2100`),
+      (`"Swakopmund": 2900`, `"Lu\u0308deritz": 2100`),
+      (`"Lüderitz": 2100, "Walvis Bay": 2750, "Swakopmund": 3050`, `"Lu\u0308deritz": 2100`),
+    ])
+    expect rows(quoted).has("Aisha, home from Lüderitz 2,100.00")
+    expect rows(quoted).has("Estimated total 38,101.15")
+  })
+}
+
+test "fares and hours are found in any case, and shown in the leg's spelling" with scenarios {
+  with_tool(() => {
+    quoted =
+      run_edited(knysna, [(`"Knysna": 700`, `"KNYSNA ": 700`), hours_home("Thandi", `"knysna": 8`)])
+    expect rows(quoted).has("Thandi, 1 travel day at 2,000.00 2,000.00")
+    expect rows(quoted).has("Thandi, home from Knysna 700.00")
+    expect rows(quoted).has("Estimated total 18,378.25")
+    expect run_edited(knysna, [
+      (`"Knysna": 700`, `"KNYSNA ": 700, "Mossel Bay": 500`),
+      hours_home("Thandi", `"mossel  bay": 8`),
+    ]) == stopped(1, "refused: Thandi leaves at Knysna, but has no hours home from there")
+  })
+}
+
+test "one person can't have two spellings of a port" with scenarios {
+  with_tool(() => {
+    expect run_edited(knysna, [(`"Knysna": 700`, `"Knysna": 700, "knysna": 700`)])
+      == stopped(2, `"crew[0]": has two spellings of one port in fares_home`)
+    expect run_edited(knysna, [hours_home("Thandi", `"Knysna": 8, "knysna": 8`)])
+      == stopped(2, `"crew[0]": has two spellings of one port in hours_home`)
   })
 }
