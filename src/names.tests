@@ -1,7 +1,9 @@
 // The proofs take on trust which names are blank and which are the same, so both are tested here.
+import json
 import unicode
-import ./delivery { Delivery, Leg, Name, Person, Rates, Yacht }
-import ./quote
+import ./amounts { Money }
+import ./delivery { CrewRule, Delivery, Leg, Name, Person, Practice, Rates, Yacht }
+import ./quote { CrewMember, LegPlan, Quote }
 
 // No two of these read alike, though some are close.
 const people: List<Text> = [
@@ -115,4 +117,75 @@ test "a name needs something that can be seen" (who: Size, retypings: List<Retyp
 
 test "no invisible character or kind of space is a name" {
   for char in invisibles + spaces { expect Name.of("{char}") is none }
+}
+
+// No two of these read alike either.
+const ports: List<Text> = [
+  "Lüderitz",
+  "Luderitz",
+  "Walvis Bay",
+  "São Tomé",
+  "Großenbrode",
+  "Πειραιάς",
+  "תל אביב",
+]
+
+// Prices a leg to the port with this index, for a skipper who has another fare and other hours from
+// each port. The ports are retyped one way in the leg, one in her fares and one in her hours.
+fn priced_to(which: Size, in_leg: [Retyping], in_fares: [Retyping], in_hours: [Retyping]) -> Quote {
+  var skipper = Person { name: "Thandi", day_rate: 2000 }
+  for at, port in ports {
+    skipper.fares_home[retyped(port, in_fares)] = Money(100 + at)
+    skipper.hours_home[retyped(port, in_hours)] = 24 * at
+  }
+
+  to = retyped(ports[which], in_leg)
+  quote.price(Delivery {
+    yacht: Yacht { name: "Petrel", tank_litres: 80, litres_per_hour: 2.5 },
+    from: retyped("Cape Town", in_leg),
+    legs: [Leg { to, miles: 62, sail_knots: 6, motor_knots: 6, motoring_percent: 40 }],
+    crew: [skipper],
+    rates: Rates { fuel_per_litre: 21.95, fuel_can: 300, provisions_per_day: 180 },
+    practice: Practice { crew_rules: [CrewRule { from_miles: 0, crew: 1 }] },
+  })
+}
+
+test "retyping a port changes nothing but how the leg spells it" (
+  which: Size,
+  in_leg: List<Retyping>,
+  in_fares: List<Retyping>,
+  in_hours: List<Retyping>,
+) {
+  at = which % ports.size
+  var expected = priced_to(at, [], [], [])
+  expect expected.crew[0].fare_home == Money(100 + at) and expected.crew[0].travel_days == at
+
+  from = retyped("Cape Town", in_leg)
+  to = retyped(ports[at], in_leg)
+  expected.legs[0] = LegPlan { ..expected.legs[0], from, to }
+  expected.crew[0] = CrewMember { ..expected.crew[0], joins_at: from, leaves_at: to }
+  expect priced_to(at, in_leg, in_fares, in_hours) == expected
+}
+
+test "a port's fare or hours can't be given twice, however it's typed" (
+  which: Size,
+  retypings: List<Retyping>,
+) {
+  port = pick(ports, which)
+  again = retyped(port, retypings)
+  if again == port { return }
+
+  once = "\{{json.encode(port)}: 1}"
+  twice = "\{{json.encode(port)}: 1, {json.encode(again)}: 2}"
+  expect is_accepted(once, once)
+  expect not is_accepted(twice, once)
+  expect not is_accepted(once, twice)
+}
+
+const knysna: [u8] = embed "../examples/knysna.json"
+
+// Reads an example with these as the skipper's fares and hours.
+fn is_accepted(fares: Str, hours: Str) -> Bool {
+  input = knysna.utf8_lossy().replace(`{"Knysna": 700}`, "{fares}, \"hours_home\": {hours}")
+  json.try_decode<Delivery>(input) is not none
 }
