@@ -1,6 +1,9 @@
 # Notes
 
-There are no open questions.
+## Open questions
+- Should Turkish ports match across the dotted and dotless i? Ports are matched as people's names are,
+  where Işık and IŞIK are two. So a fare from AYDIN isn't found for Aydın, though rule 14 says that
+  capitals never lose one. The delivery is refused, and is never priced wrongly.
 
 ## Rules that must always hold
 1. Every leg that's quoted has at least the crew that a rule gives for its length, and nobody sails
@@ -19,6 +22,8 @@ There are no open questions.
 12. Every leg ends with at least `reserve_percent` of all that's been burned since the last port with
     fuel, or the first port.
 13. Nobody who sails and has `hours_home` is quoted without their hours from the port where they leave.
+14. Retyping a port with other capitals, spacing or invisible characters, or an accent typed another
+    way, never changes a figure or loses a fare.
 
 ## Other rules
 - The hands' wages are part of the fixed fee, and she pays them out of it. What she buys from others
@@ -35,8 +40,8 @@ There are no open questions.
 - The trip out to the yacht isn't priced, even for a hand who joins at a later port.
 - Someone's last day aboard is already paid in full, so by rule 2 their travel days are just the days
   after it that their journey home reaches. Leaving at 08:00, 16 hours add no day, and 17 add one.
-- A port in `hours_home` has to be spelled exactly as in that person's `fares_home`, even if they
-  don't leave there, or don't sail at all.
+- A person's `fares_home` and `hours_home` are checked for wrong input even at ports where they don't
+  leave, and even if they don't sail at all.
 - If several crew rules cover a leg, the one with the largest crew applies.
 - People are taken from the top of the crew list. Each joins for the first leg that needs them, with
   its time in port, and leaves after the last. They stay aboard, paid, between two legs that need
@@ -47,8 +52,9 @@ There are no open questions.
 - Names that are only nearly alike are two people. So O'Neil and O’Neil are both paid, as are the
   Turkish Işık and IŞIK, and two names that differ by a lookalike letter from another alphabet.
 - A name, port or currency that has only spaces and invisible characters is blank, and is rejected.
-- A port in `fares_home` has to be spelled exactly as in the leg. A missing fare is refused, so
-  someone who lives where they leave needs a fare of 0.
+- Ports that are only nearly alike are two ports, as Lüderitz and Luderitz are, or Mossel Bay and
+  MosselBay.
+- A missing fare is refused, so someone who lives where they leave needs a fare of 0.
 - Fuel that's left at the end stays with the yacht, and isn't credited.
 - Of the refusals for fuel, the first leg whose own burn and reserve don't fit is reported ahead of a
   first port with no fuel, and that ahead of the first run of legs that needs too much.

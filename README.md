@@ -28,6 +28,10 @@ Prices, knots and `litres_per_hour` can have two decimal places, and other numbe
 speeds must be given, but one that isn't used may be 0: `sail_knots` when `motoring_percent` is 100,
 and `motor_knots` when it's 0.
 
+Ports are matched between the legs, `fares_home` and `hours_home` as people's names are: case, spacing,
+invisible characters and how an accent was typed don't count. Two spellings of one port in someone's
+`fares_home`, or in their `hours_home`, are wrong input. Quotes and refusals use the leg's spelling.
+
 `hours_home` gives the hours that someone's journey home takes, as in `{"Grenada": 40}`. Only the port
 where they leave counts. If someone who sails has any `hours_home`, but none from that port, the
 delivery is refused. Hours of 0 count as given, and with no `hours_home` they get no travel pay. A port
@@ -82,8 +86,10 @@ fn main() {
 `price` returns a [Quote](src/quote.stet) or fails with a [Refusal](src/refusal.stet), and `to_text`
 lays a quote out as the command does. The types rule out what the command calls wrong input, so
 building a `Leg` that uses a speed of 0, or prices fuel that isn't on sale, panics. So does giving a
-`Person` hours home from a port that they have no fare from. Check figures from outside first, or read
-them with `json.decode_strict`. Plain `json.decode` skips a misspelled field, which can leave a cost out.
+`Person` two spellings of one port, or hours home from a port that they have no fare from. Check figures
+from outside first, or read them with `json.decode_strict`. Plain `json.decode` skips a misspelled
+field, which can leave a cost out. A `Person`'s ports are all checked at each change, so fill a long map
+before you give it to them.
 
 Each of a quote's `crew` has their `travel_days` and `travel_pay`, apart from `pay`, which is for their
 days aboard. The fixed fee is the sum of both kinds of pay.
@@ -162,9 +168,10 @@ described above, and otherwise with 0, having printed the quote for the delivery
   proofs start at the `Delivery` and stop at the `Quote` or `Refusal`, so they don't show that a
   misspelled field is rejected, or that a figure is printed in the right column. The three quotes in
   examples/ are compared in full.
-- Telling whether a name is blank, or the same as another, is tested on names that are retyped with
-  other capitals, spaces and invisible characters. The proofs about crew and pay rely on it. One
-  person who's entered under two spellings is taken for two, and so is counted and paid twice.
+- Telling whether a name is blank, or a name or port is the same as another, is tested on ones that are
+  retyped with other capitals, spaces, accents and invisible characters. So is that retyping a port
+  changes no figure. The proofs about crew, pay and fares rely on that matching. One person who's
+  entered under two spellings that don't match is taken for two, and so is counted and paid twice.
 - Beyond the sizes above, examples test that a delivery is priced if its arithmetic fits in 64 bits and
   refused if it doesn't, and that a speed or a journey that isn't used doesn't make it too large.
   The built command is run on 100,000 legs, with and without the fuel settings and `hours_home`.

@@ -2,6 +2,7 @@
 import json { Json }
 import ./amounts { Count, Positive, Price }
 import ./names
+import ./ports
 
 pub type Name = Text where not names.is_blank(it), "can't be blank"
 pub type Hundredths = Decimal(2)
@@ -63,8 +64,11 @@ pub data Person {
   fares_home: Map<Text, Price> = Map(),  // by the port that they might leave at
   hours_home: Map<Text, Count> = Map(),  // that the journey takes, or empty for no travel pay
 }
-  // Nobody can leave at a port that they have no fare from, so such a port is likely misspelled.
-  where hours_home.all((from, _) => fares_home.has(from)),
+  where ports.keys(fares_home).size == fares_home.size,
+    "has two spellings of one port in fares_home",
+    ports.keys(hours_home).size == hours_home.size, "has two spellings of one port in hours_home",
+    // Nobody can leave at a port that they have no fare from, so such a port is likely misspelled.
+    ports.keys(fares_home).has_all(ports.keys(hours_home)),
     "has a port in hours_home that isn't in fares_home"
 
 pub data Rates {

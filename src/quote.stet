@@ -6,6 +6,7 @@ import ./delivery { Delivery, Name, Practice }
 import ./fuel { Fuelling }
 import ./ordinary
 import ./passage { Passage }
+import ./ports
 import ./reasons
 import ./refusal { Refusal }
 import ./rules
@@ -74,11 +75,11 @@ fn engage(delivery: Delivery, timings: [Timing], place: Size, stint: Stint) -> C
   pay = cost_of(stint.days(), person.day_rate)
   provisions = cost_of(stint.days(), delivery.rates.provisions_per_day)
   fare_home =
-    person.fares_home.get(leaves_at) else fail Refusal.no_fare_home(person.name, leaves_at)
+    ports.find(person.fares_home, leaves_at) else fail Refusal.no_fare_home(person.name, leaves_at)
   hours_home = if person.hours_home.is_empty() {
     0
   } else {
-    person.hours_home.get(leaves_at) else fail Refusal.no_hours_home(person.name, leaves_at)
+    ports.find(person.hours_home, leaves_at) else fail Refusal.no_hours_home(person.name, leaves_at)
   }
 
   travel_days = schedule.travel_days(timings[stint.last_leg], hours_home)
@@ -132,14 +133,15 @@ fn engage_crew(delivery: Delivery, timings: [Timing], stints: [Stint]) -> List<C
         and member.day_rate == person.day_rate
         and member.pay == person.day_rate * member.stint.days()
         and member.provisions == delivery.rates.provisions_per_day * member.stint.days()
-        and person.fares_home.get(delivery.legs[member.stint.last_leg].to) == member.fare_home
+        and ports.find(person.fares_home, delivery.legs[member.stint.last_leg].to)
+          == member.fare_home
     }
   }
 
   claim if succeeds {
     every place, member in result {
       end = timings[member.stint.last_leg].end
-      hours = delivery.crew[place].hours_home.get(member.leaves_at) else 0
+      hours = ports.find(delivery.crew[place].hours_home, member.leaves_at) else 0
       reasons.has_hours(delivery.crew[place], member.leaves_at)
         and member.travel_days == (end + hours - 1) / 24 - (end - 1) / 24
         and member.travel_pay == delivery.crew[place].day_rate * member.travel_days

@@ -4,6 +4,7 @@ import ./delivery { Delivery, Person }
 import ./fuel
 import ./ordinary
 import ./passage
+import ./ports
 import ./refusal { Refusal }
 
 // This is the last leg that needs whoever has this place on the crew list.
@@ -17,12 +18,12 @@ pub spec fn leaves_after(delivery: Delivery, place: Int, last_leg: Int) -> Bool 
 }
 
 pub spec fn has_hours(person: Person, port: Str) -> Bool {
-  person.hours_home.is_empty() or person.hours_home.has(port)
+  person.hours_home.is_empty() or ports.find(person.hours_home, port) is not none
 }
 
 // The refusal names this person and port, and the first thing that they lack to go home from there.
 pub spec fn is_lacking(refusal: Refusal, person: Person, port: Str) -> Bool {
-  has_fare = person.fares_home.has(port)
+  has_fare = ports.find(person.fares_home, port) is not none
   match refusal {
     :no_fare_home(name, from) => name == person.name and from == port and not has_fare
     :no_hours_home(name, from) =>
@@ -79,7 +80,7 @@ pub spec fn is_workable(delivery: Delivery) -> Bool {
       and fuel.litres_needed(delivery, i) <= passage.capacity(yacht)
       and every place, person in delivery.crew {
         if leaves_after(delivery, place, i) {
-          person.fares_home.has(leg.to) and has_hours(person, leg.to)
+          ports.find(person.fares_home, leg.to) is not none and has_hours(person, leg.to)
         }
       }
   }

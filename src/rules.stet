@@ -6,6 +6,7 @@ import ./crew
 import ./delivery { Delivery, Person }
 import ./fuel
 import ./passage { Plan }
+import ./ports
 import ./quote { LegPlan, Quote }
 import ./schedule
 
@@ -93,7 +94,7 @@ pub spec fn nobody_is_spare(delivery: Delivery, quote: Quote) -> Bool {
 
 // The hour at which this person gets home, if they leave as this leg ends.
 pub spec fn home_at(person: Person, last_leg: LegPlan) -> Int {
-  last_leg.timing.end + (person.hours_home.get(last_leg.to) else 0)
+  last_leg.timing.end + (ports.find(person.hours_home, last_leg.to) else 0)
 }
 
 // Nobody appears twice, and each gets one day's rate for each date from their first hour's to their
@@ -150,7 +151,8 @@ pub spec fn no_travel_day_is_unpaid(delivery: Delivery, quote: Quote) -> Bool {
 pub spec fn no_journey_is_guessed(delivery: Delivery, quote: Quote) -> Bool {
   lines_up(delivery, quote) and every place, member in quote.crew {
     hours_home = delivery.crew[place].hours_home
-    hours_home.is_empty() or hours_home.has(delivery.legs[member.stint.last_leg].to)
+    hours_home.is_empty()
+      or ports.find(hours_home, delivery.legs[member.stint.last_leg].to) is not none
   }
 }
 
@@ -251,7 +253,7 @@ pub spec fn everyone_gets_home(delivery: Delivery, quote: Quote) -> Bool {
   lines_up(delivery, quote)
     and quote.expenses.travel_home == quote.crew.sum(member => member.fare_home)
     and every place, member in quote.crew {
-      delivery.crew[place].fares_home.get(delivery.legs[member.stint.last_leg].to)
+      ports.find(delivery.crew[place].fares_home, delivery.legs[member.stint.last_leg].to)
         == member.fare_home
     }
 }

@@ -32,13 +32,14 @@ with_rising_prices() {
 }
 
 # Gives its skipper a journey home of $1 hours, and a fare and hours for 100,000 other ports.
+# The hours spell each port in other capitals than the fares do.
 with_hours_home() {
   awk -v hours="$1" -F '"Hout Bay": 3' '{
     printf "%s", $1
     for (i = 0; i < 100000; i++) printf "\"Port %d\": 1,", i
     printf "\"Hout Bay\": 3}, \"hours_home\": {"
-    for (i = 0; i < 100000; i++) printf "\"Port %d\": 1,", i
-    printf "\"Hout Bay\": %s%s", hours, $2
+    for (i = 0; i < 100000; i++) printf "\"PORT %d\": 1,", i
+    printf "\"hout bay\": %s%s", hours, $2
   }'
 }
 
