@@ -149,7 +149,7 @@ test "a refusal says why, prints no quote and exits with 1" with scenarios {
 test "an invisible mark doesn't turn the skipper into her own hand" with scenarios {
   with_tool(() => {
     expect run_changed("Pieter", `Thandi\u200e`)
-      == stopped(1, `refused: Thandi\xe2\x80\x8e is on the crew list twice`)
+      == stopped(1, "refused: Thandi is on the crew list twice")
   })
 }
 
@@ -621,5 +621,23 @@ test "one person can't have two spellings of a port" with scenarios {
       == stopped(2, `"crew[0]": has two spellings of one port in fares_home`)
     expect run_edited(knysna, [hours_home("Thandi", `"Knysna": 8, "knysna": 8`)])
       == stopped(2, `"crew[0]": has two spellings of one port in hours_home`)
+  })
+}
+
+test "a pasted name prints as it reads" with scenarios {
+  with_tool(() => {
+    pasted = each(`\u202aPieter\u202c`, `\u2066Pieter\u2069`, `Pieter\t`)
+    expect run_changed("Pieter", pasted) == CommandResult { stdout: knysna_quote.utf8_lossy() }
+    expect run_edited(knysna, [("Pieter", pasted), (`"Knysna": 0`, "")])
+      == stopped(1, "refused: Pieter leaves at Knysna, but has no fare home from there")
+  })
+}
+
+test "a control character inside a name is still disarmed" with scenarios {
+  with_tool(() => {
+    expect rows(run_changed("Pieter", each(`Pie\tter`, `Pie\nter`)))
+      .has("Pie\u{fffd}ter Cape Town Knysna 1-3")
+    expect run_edited(knysna, [("Pieter", `Pie\n\u001bter`), (`"Knysna": 0`, "")])
+      == stopped(1, `refused: Pie\x0a\x1bter leaves at Knysna, but has no fare home from there`)
   })
 }
