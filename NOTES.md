@@ -52,6 +52,8 @@
 - Names that are only nearly alike are two people. So O'Neil and O’Neil are both paid, as are the
   Turkish Işık and IŞIK, and two names that differ by a lookalike letter from another alphabet.
 - A name, port or currency that has only spaces and invisible characters is blank, and is rejected.
+- A tab or line break is at the end of a name if only spaces and invisible characters are beyond it.
+  Those are still printed as they were entered.
 - Ports that are only nearly alike are two ports, as Lüderitz and Luderitz are, or Mossel Bay and
   MosselBay.
 - A missing fare is refused, so someone who lives where they leave needs a fare of 0.

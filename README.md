@@ -58,8 +58,13 @@ the reserves of several legs don't add up. A passage with no motoring only has a
 `min_reserve_litres`.
 
 Time allowed for weather burns no fuel, even on a leg that's all motoring. The reserve is what covers
-it, so to carry more fuel for bad weather, raise `reserve_percent`. [NOTES.md](NOTES.md) has the finer
-rules.
+it, so to carry more fuel for bad weather, raise `reserve_percent`.
+
+A name, port or currency is printed without characters that only set the direction of text, and without
+tabs and line breaks at either end. Other control characters are disarmed. The library's `Quote` and
+`Refusal` keep names as they were entered.
+
+[NOTES.md](NOTES.md) has the finer rules.
 
 ## The library
 
@@ -168,6 +173,7 @@ described above, and otherwise with 0, having printed the quote for the delivery
   proofs start at the `Delivery` and stop at the `Quote` or `Refusal`, so they don't show that a
   misspelled field is rejected, or that a figure is printed in the right column. The three quotes in
   examples/ are compared in full.
+- That a pasted name prints as it reads is tested on generated names, in each place that prints one.
 - Telling whether a name is blank, or a name or port is the same as another, is tested on ones that are
   retyped with other capitals, spaces, accents and invisible characters. So is that retyping a port
   changes no figure. The proofs about crew, pay and fares rely on that matching. One person who's

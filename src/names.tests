@@ -189,3 +189,10 @@ fn is_accepted(fares: Str, hours: Str) -> Bool {
   input = knysna.utf8_lossy().replace(`{"Knysna": 700}`, "{fares}, \"hours_home\": {hours}")
   json.try_decode<Delivery>(input) is not none
 }
+
+test shown {
+  "\t Zoë Smit\r\n "       => " Zoë Smit "
+  "Zoë\n\u{200b}"          => "Zoë\u{200b}"
+  "Zoë\tSmit\u{1b}"        => "Zoë\tSmit\u{1b}"
+  "مهر\u{200c}ناز\u{200f}" => "مهر\u{200c}ناز"
+}

@@ -1,4 +1,5 @@
 // The reasons why a delivery can't be quoted.
+import ./names { shown }
 
 // A leg is given by its index in the delivery's list, though messages count from 1.
 pub type Refusal =
@@ -19,9 +20,11 @@ pub Refusal is Shown {
         "no crew rule covers leg {leg + 1}; add one with from_miles of {miles} or less"
       :too_few_crew(leg, required, listed) =>
         "leg {leg + 1} needs a crew of {required}, but the crew list has {listed}"
-      :listed_twice(name) => "{name} is on the crew list twice"
-      :no_fare_home(name, from) => "{name} leaves at {from}, but has no fare home from there"
-      :no_hours_home(name, from) => "{name} leaves at {from}, but has no hours home from there"
+      :listed_twice(name) => "{shown(name)} is on the crew list twice"
+      :no_fare_home(name, from) =>
+        "{shown(name)} leaves at {shown(from)}, but has no fare home from there"
+      :no_hours_home(name, from) =>
+        "{shown(name)} leaves at {shown(from)}, but has no hours home from there"
       :too_much_fuel(leg, needed, capacity) => {
         "leg {leg + 1} needs {needed} L of fuel with its reserve, "
           + "but the tanks and permitted cans hold {capacity} L"
@@ -31,7 +34,7 @@ pub Refusal is Shown {
           + "but the tanks and permitted cans hold {capacity} L"
       }
       :no_fuel_at_start(port, needed, aboard) =>
-        "no fuel is sold at {port}, where the yacht needs {needed} L but has {aboard} L"
+        "no fuel is sold at {shown(port)}, where the yacht needs {needed} L but has {aboard} L"
       :too_large => "the figures are too large to work with"
     }
   }

@@ -1,11 +1,12 @@
 // Lays a quote out as plain text for the yacht's owner.
 import unicode
 import ./amounts { Count, Price }
+import ./names { shown }
 import ./quote { Quote }
 
 pub fn text(quote: Quote) -> Text {
   // Everything goes through `format_table`, which disarms any control characters in a name.
-  title = unicode.format_table([["Delivery of {quote.yacht}"]], [])
+  title = unicode.format_table([["Delivery of {shown(quote.yacht)}"]], [])
   [title, passage_table(quote), fuel_table(quote), crew_table(quote), price_table(quote)].join("\n")
 }
 
@@ -13,7 +14,7 @@ fn passage_table(quote: Quote) -> Text {
   var rows: List<List<Text>> = [["Leg", "Miles", "In port", "At sea", "Weather", "Days", "Crew"]]
   for leg in quote.legs {
     rows.push([
-      "{leg.from} to {leg.to}",
+      "{shown(leg.from)} to {shown(leg.to)}",
       leg.miles.with_commas(),
       days_and_hours(leg.timing.port_hours),
       days_and_hours(leg.timing.sea_hours),
@@ -32,7 +33,7 @@ fn fuel_table(quote: Quote) -> Text {
   ]
   for leg in quote.legs {
     rows.push([
-      leg.from,
+      shown(leg.from),
       leg.fuel.carried_over.with_commas(),
       if leg.fuel_on_sale { leg.fuel.bought.with_commas() } else { "-" },
       leg.fuel.need.burn.with_commas(),
@@ -49,21 +50,21 @@ fn crew_table(quote: Quote) -> Text {
   var rows: List<List<Text>> = [["Crew", "Joins at", "Leaves at", "Days"]]
   for member in quote.crew {
     days = day_range(member.stint.first_day, member.stint.last_day)
-    rows.push([member.name, member.joins_at, member.leaves_at, days])
+    rows.push([shown(member.name), shown(member.joins_at), shown(member.leaves_at), days])
   }
 
   unicode.format_table(rows, [:left, :left, :left, :right])
 }
 
 fn price_table(quote: Quote) -> Text {
-  var rows: List<List<Text>> = [["Fixed fee", quote.currency]]
+  var rows: List<List<Text>> = [["Fixed fee", shown(quote.currency)]]
   for member in quote.crew {
     rate = money(member.day_rate)
     days = member.stint.days().with_noun("day", "days")
-    rows.push(["  {member.name}, {days} at {rate}", money(member.pay)])
+    rows.push(["  {shown(member.name)}, {days} at {rate}", money(member.pay)])
     if member.travel_days > 0 {
       travel_days = member.travel_days.with_noun("travel day", "travel days")
-      rows.push(["  {member.name}, {travel_days} at {rate}", money(member.travel_pay)])
+      rows.push(["  {shown(member.name)}, {travel_days} at {rate}", money(member.travel_pay)])
     }
   }
 
@@ -78,7 +79,10 @@ fn price_table(quote: Quote) -> Text {
     ["  Port fees", money(expenses.port_fees)],
   ])
   for member in quote.crew {
-    rows.push(["  {member.name}, home from {member.leaves_at}", money(member.fare_home)])
+    rows.push([
+      "  {shown(member.name)}, home from {shown(member.leaves_at)}",
+      money(member.fare_home),
+    ])
   }
 
   rows.append([
