@@ -1,5 +1,6 @@
 // These tests run the real main on a simulated machine.
 import server/scenarios { CommandResult, run_command, start_command }
+import ./direction { Base, displayed }
 
 const knysna: [u8] = embed "../examples/knysna.json"
 
@@ -639,5 +640,25 @@ test "a control character inside a name is still disarmed" with scenarios {
       .has("Pie\u{fffd}ter Cape Town Knysna 1-3")
     expect run_edited(knysna, [("Pieter", `Pie\n\u001bter`), (`"Knysna": 0`, "")])
       == stopped(1, `refused: Pie\x0a\x1bter leaves at Knysna, but has no fare home from there`)
+  })
+}
+
+// Returns the lines of a quote as they're seen, with one space between their columns.
+fn rows_seen(run: CommandResult, base: Base) -> List<Text> {
+  run.stdout.lines().map(line => displayed(line, base).words().list().join(" "))
+}
+
+test "a port in Hebrew leaves each figure under its heading" with scenarios {
+  with_tool(() => {
+    base = each(Base.all)
+    eilat = displayed("אילת", base)
+    to_eilat = knysna.utf8_lossy().replace("Mossel Bay", "אילת")
+    seen = rows_seen(run_command("", input: to_eilat), base)
+    expect seen.has("{eilat} 10 14 20 4 0 350.00")
+    expect seen.has("Cape Town to {eilat} 240 0h 1d 16h 8h 1-3 3")
+
+    haifa = displayed("חפה", base)
+    from_haifa = run_command("", input: to_eilat.replace("Cape Town", "חפה"))
+    expect rows_seen(from_haifa, base).has("Aisha {haifa} {eilat} 1-3")
   })
 }
