@@ -21,6 +21,10 @@ fn class_of(char: Char) -> Class {
 
 fn is_strong(class: Class) -> Bool { class is :left | :right | :arabic }
 
+pub fn has_right_to_left(line: Str) -> Bool {
+  line.chars.any(char => class_of(char) is :right | :arabic)
+}
+
 // Rules W2 to W7 say how each figure goes with the letter before it.
 fn with_figures_resolved(classes: [Class], base: Class) -> List<Class> {
   List.filled_by(classes.size, at => {

@@ -1,5 +1,6 @@
 import json
 import ./delivery { Delivery }
+import ./direction { Base, displayed }
 
 const knysna: [u8] = embed "../examples/knysna.json"
 
@@ -71,4 +72,56 @@ test "what's pasted with a name never shows on a quote or in a refusal" (strays:
   expect text(priced) == text(quote.price(typed))
   expect refusals(trip) == refusals(typed)
   expect priced.crew[0].name == pasted("Thandi", strays)
+}
+
+// These start and end with letters of either direction, with figures and with punctuation.
+const foreign: List<Text> = [
+  "אילת",
+  "תל אביב",
+  "רציף 12",
+  "12 רציף",
+  "Marina חיפה",
+  "עכו Marina",
+  "יפו!",
+  "-אשדוד-",
+  "דוד  לוי",
+  "دبي",
+  "رصيف ٣",
+  "٤ رصيف",
+  "مسقط 7",
+  "Pier؟",
+  "Pier ٣",
+]
+
+// Returns the lines of the quote, with each label in just the columns that are set aside for it.
+// Greek letters hold those columns while it's laid out, and `written` says what goes there.
+fn laid_out(instead: [Text], written: fn(Str) -> Text) -> List<Text> {
+  holders =
+    List.filled_by(instead.size, i => { "{pick("αβγδεζηθ", i)}".repeat(instead[i].char_count()) })
+
+  var page = text(quote.price(relabeled(holders)))
+  for i, holder in holders { page = page.replace(holder, written(instead[i])) }
+  page.lines().map(line => "{line}")
+}
+
+test "every name and figure is seen in its place, in whichever direction it's written" (
+  first: Size,
+  is_foreign: [Bool; 8],
+) {
+  instead = List.filled_by(labels.size, i => {
+    if is_foreign[i] { foreign[(first + i) % foreign.size] } else { labels[i] }
+  })
+
+  page = text(quote.price(relabeled(instead)))
+  expected = laid_out(instead, name => displayed(name, :left_to_right))
+  for base in Base.all {
+    expect page.lines().map(line => displayed(line, base)) == expected
+  }
+
+  // Marks are all that's added, and only to lines with right-to-left letters.
+  for i, plain in laid_out(instead, name => "{name}") {
+    line = page.lines()[i]
+    expect line.replace("\u{200e}", "") == plain
+    expect line == plain or direction.has_right_to_left(plain)
+  }
 }
