@@ -4,6 +4,9 @@
 - Should Turkish ports match across the dotted and dotless i? Ports are matched as people's names are,
   where Işık and IŞIK are two. So a fare from AYDIN isn't found for Aydın, though rule 14 says that
   capitals never lose one. The delivery is refused, and is never priced wrongly.
+- May a line with Arabic figures, but no right-to-left letters, have direction marks? It gets none, as
+  the owner asked. So if one name ends in such a figure and the next cell starts with one, those two
+  figures are seen to change places.
 
 ## Rules that must always hold
 1. Every leg that's quoted has at least the crew that a rule gives for its length, and nobody sails
@@ -54,6 +57,8 @@
 - A name, port or currency that has only spaces and invisible characters is blank, and is rejected.
 - A tab or line break is at the end of a name if only spaces and invisible characters are beyond it.
   Those are still printed as they were entered.
+- A sign that sets the direction of text as a letter does, such as the Arabic question mark, counts as a
+  right-to-left letter.
 - Ports that are only nearly alike are two ports, as Lüderitz and Luderitz are, or Mossel Bay and
   MosselBay.
 - A missing fare is refused, so someone who lives where they leave needs a fare of 0.

@@ -62,7 +62,8 @@ it, so to carry more fuel for bad weather, raise `reserve_percent`.
 
 A name, port or currency is printed without characters that only set the direction of text, and without
 tabs and line breaks at either end. Other control characters are disarmed. The library's `Quote` and
-`Refusal` keep names as they were entered.
+`Refusal` keep names as they were entered. A line of a quote that has right-to-left letters, as in Hebrew
+or Arabic, gets invisible left-to-right marks (U+200E), which keep each cell under its heading.
 
 [NOTES.md](NOTES.md) has the finer rules.
 
@@ -174,6 +175,8 @@ described above, and otherwise with 0, having printed the quote for the delivery
   misspelled field is rejected, or that a figure is printed in the right column. The three quotes in
   examples/ are compared in full.
 - That a pasted name prints as it reads is tested on generated names, in each place that prints one.
+- That cells stay under their headings is tested on names in Hebrew and Arabic, by a model of the main
+  rules of direction in Unicode.
 - Telling whether a name is blank, or a name or port is the same as another, is tested on ones that are
   retyped with other capitals, spaces, accents and invisible characters. So is that retyping a port
   changes no figure. The proofs about crew, pay and fares rely on that matching. One person who's

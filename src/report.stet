@@ -1,12 +1,11 @@
 // Lays a quote out as plain text for the yacht's owner.
-import unicode
 import ./amounts { Count, Price }
-import ./names { shown }
+import ./columns { label }
 import ./quote { Quote }
 
 pub fn text(quote: Quote) -> Text {
-  // Everything goes through `format_table`, which disarms any control characters in a name.
-  title = unicode.format_table([["Delivery of {shown(quote.yacht)}"]], [])
+  // Everything goes through `columns.format`, which disarms any control characters in a name.
+  title = columns.format([["Delivery of {label(quote.yacht)}"]], [])
   [title, passage_table(quote), fuel_table(quote), crew_table(quote), price_table(quote)].join("\n")
 }
 
@@ -14,7 +13,7 @@ fn passage_table(quote: Quote) -> Text {
   var rows: List<List<Text>> = [["Leg", "Miles", "In port", "At sea", "Weather", "Days", "Crew"]]
   for leg in quote.legs {
     rows.push([
-      "{shown(leg.from)} to {shown(leg.to)}",
+      "{label(leg.from)} to {label(leg.to)}",
       leg.miles.with_commas(),
       days_and_hours(leg.timing.port_hours),
       days_and_hours(leg.timing.sea_hours),
@@ -24,7 +23,7 @@ fn passage_table(quote: Quote) -> Text {
     ])
   }
 
-  unicode.format_table(rows, [:left, :right, :right, :right, :right, :right, :right])
+  columns.format(rows, [:left, :right, :right, :right, :right, :right, :right])
 }
 
 fn fuel_table(quote: Quote) -> Text {
@@ -33,7 +32,7 @@ fn fuel_table(quote: Quote) -> Text {
   ]
   for leg in quote.legs {
     rows.push([
-      shown(leg.from),
+      label(leg.from),
       leg.fuel.carried_over.with_commas(),
       if leg.fuel_on_sale { leg.fuel.bought.with_commas() } else { "-" },
       leg.fuel.need.burn.with_commas(),
@@ -43,28 +42,28 @@ fn fuel_table(quote: Quote) -> Text {
     ])
   }
 
-  unicode.format_table(rows, [:left, :right, :right, :right, :right, :right, :right])
+  columns.format(rows, [:left, :right, :right, :right, :right, :right, :right])
 }
 
 fn crew_table(quote: Quote) -> Text {
   var rows: List<List<Text>> = [["Crew", "Joins at", "Leaves at", "Days"]]
   for member in quote.crew {
     days = day_range(member.stint.first_day, member.stint.last_day)
-    rows.push([shown(member.name), shown(member.joins_at), shown(member.leaves_at), days])
+    rows.push([label(member.name), label(member.joins_at), label(member.leaves_at), days])
   }
 
-  unicode.format_table(rows, [:left, :left, :left, :right])
+  columns.format(rows, [:left, :left, :left, :right])
 }
 
 fn price_table(quote: Quote) -> Text {
-  var rows: List<List<Text>> = [["Fixed fee", shown(quote.currency)]]
+  var rows: List<List<Text>> = [["Fixed fee", label(quote.currency)]]
   for member in quote.crew {
     rate = money(member.day_rate)
     days = member.stint.days().with_noun("day", "days")
-    rows.push(["  {shown(member.name)}, {days} at {rate}", money(member.pay)])
+    rows.push(["  {label(member.name)}, {days} at {rate}", money(member.pay)])
     if member.travel_days > 0 {
       travel_days = member.travel_days.with_noun("travel day", "travel days")
-      rows.push(["  {shown(member.name)}, {travel_days} at {rate}", money(member.travel_pay)])
+      rows.push(["  {label(member.name)}, {travel_days} at {rate}", money(member.travel_pay)])
     }
   }
 
@@ -80,7 +79,7 @@ fn price_table(quote: Quote) -> Text {
   ])
   for member in quote.crew {
     rows.push([
-      "  {shown(member.name)}, home from {shown(member.leaves_at)}",
+      "  {label(member.name)}, home from {label(member.leaves_at)}",
       money(member.fare_home),
     ])
   }
@@ -90,7 +89,7 @@ fn price_table(quote: Quote) -> Text {
     [],
     ["Estimated total", money(quote.total)],
   ])
-  unicode.format_table(rows, [:left, :right])
+  columns.format(rows, [:left, :right])
 }
 
 fn money(price: Price) -> Text { price.text().with_commas() }

@@ -60,6 +60,13 @@ expect_line out '^Total fixed fee +250,000\.00$'
 expect_line out '^  Fuel +600,002\.00$'
 expect_line out '^Estimated total +900,005\.00$'
 
+# Each fuel row in Hebrew has a left-to-right mark on both sides of its port.
+mark=$(printf '\342\200\216')
+delivery 100000 8 | sed 's/Hout Bay/אילת/g' > delivery.json
+expect_exit 0
+expect_line out "^${mark}אילת${mark} +2 +6 +6 +2 +0 +6\.00\$"
+expect_line out '^Estimated total +900,005\.00$'
+
 # With no fuel after the first port, the reserve is 20% of all 600,000 litres.
 delivery 100000 720000 | sed 's/100},{/&"fuel_on_sale": false, /g' > delivery.json
 expect_exit 0

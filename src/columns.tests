@@ -1,0 +1,17 @@
+test "a letter of any right-to-left script is known, and no other is taken for one" {
+  // Hebrew, Arabic, Syriac, Thaana, N'Ko, a Hebrew and an Arabic presentation form, and Adlam.
+  expect "\u{5d0}\u{627}\u{710}\u{780}\u{7ca}\u{fb2a}\u{fefb}\u{1e900}".chars.all(is_right_to_left)
+
+  // The last five are a Hebrew accent, two Arabic figures, an Arabic comma and a byte order mark.
+  expect not has_right_to_left("Zoë Πειραιάς 李 €1\u{5b4}\u{663}\u{6f3}\u{60c}\u{feff}")
+}
+
+test "each mark goes back after its name, past spaces and disarmed characters" {
+  rows: List<List<Text>> = [
+    [label(" a\u{1b}\nb "), "1"],
+    [],
+    [label("\u{5d0}\u{1b} b"), label("c")],
+  ]
+  expect format(rows, [:left, :right])
+    == " a\u{fffd}\u{fffd}b   1\n\n{mark}\u{5d0}\u{fffd} b{mark}    c{mark}\n"
+}
