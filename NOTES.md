@@ -56,7 +56,7 @@
   Turkish Işık and IŞIK, and two names that differ by a lookalike letter from another alphabet.
 - A name, port or currency that has only spaces and invisible characters is blank, and is rejected.
 - A tab or line break is at the end of a name if only spaces and invisible characters are beyond it.
-  Those are still printed as they were entered.
+  The spaces themselves are still printed.
 - A sign that sets the direction of text as a letter does, such as the Arabic question mark, counts as a
   right-to-left letter.
 - Ports that are only nearly alike are two ports, as Lüderitz and Luderitz are, or Mossel Bay and

@@ -183,7 +183,8 @@ described above, and otherwise with 0, having printed the quote for the delivery
   entered under two spellings that don't match is taken for two, and so is counted and paid twice.
 - Beyond the sizes above, examples test that a delivery is priced if its arithmetic fits in 64 bits and
   refused if it doesn't, and that a speed or a journey that isn't used doesn't make it too large.
-  The built command is run on 100,000 legs, with and without the fuel settings and `hours_home`.
+  The built command is run on 100,000 legs, with and without the fuel settings and `hours_home`, with no
+  fuel on the way, and with ports in Hebrew.
 
 Quotes and refusals are also compared with a slow model on generated passages, as a second opinion on
 the proved rules. On tiny passages, the cheapest plan is compared with every plan that there is.
