@@ -2,8 +2,8 @@
 
 A Stet library, with a small command, that prices sailing someone else's yacht between ports. From
 the legs, the yacht and the skipper's rates it works out sea days, weather allowances, crew, fuel and
-cans. The quote gives her fixed fee (everyone's days, aboard and travelling home) apart from the
-expenses that she charges at cost (fuel, cans, provisions, port fees and fares home).
+cans. The quote gives her fixed fee (everyone's days, aboard and travelling home), out of which she
+pays her hands, apart from the expenses that she charges at cost (fuel, cans, provisions, port fees and fares home).
 
 ## The command
 
@@ -31,6 +31,8 @@ and `motor_knots` when it's 0.
 Ports are matched between the legs, `fares_home` and `hours_home` as people's names are: case, spacing,
 invisible characters and how an accent was typed don't count. Two spellings of one port in someone's
 `fares_home`, or in their `hours_home`, are wrong input. Quotes and refusals use the leg's spelling.
+The Turkish dotless i doesn't match I, so Işık and IŞIK are two people, and a fare from AYDIN isn't found
+for Aydın. A missing fare is refused, so someone who lives where they leave needs a fare of 0.
 
 `hours_home` gives the hours that someone's journey home takes, as in `{"Grenada": 40}`. Only the port
 where they leave counts. If someone who sails has any `hours_home`, but none from that port, the
@@ -64,6 +66,8 @@ A name, port or currency is printed without characters that only set the directi
 tabs and line breaks at either end. Other control characters are disarmed. The library's `Quote` and
 `Refusal` keep names as they were entered. A line of a quote that has right-to-left letters, as in Hebrew
 or Arabic, gets invisible left-to-right marks (U+200E), which keep each cell under its heading.
+A line with no such letters gets no marks. So if one name there ends in an Arabic figure and the next
+cell starts with one, those two figures are seen to change places.
 
 [NOTES.md](NOTES.md) has the finer rules.
 
