@@ -662,3 +662,107 @@ test "a port in Hebrew leaves each figure under its heading" with scenarios {
     expect rows_seen(from_haifa, base).has("Aisha {haifa} {eilat} 1-3")
   })
 }
+
+test "a delivery can end where it started" with scenarios {
+  with_tool(() => {
+    quoted = run_edited(knysna, [
+      (`"to": "Knysna", "miles": 48`, `"to": "Cape Town", "miles": 240`),
+      (`"motoring_percent": 100`, `"motoring_percent": 0`),
+      (`"Knysna": 700`, `"Cape Town": 0`),
+      (`"Knysna": 0`, `"Cape Town": 0`),
+      (`"Mossel Bay": 450`, `"Cape Town": 0`),
+    ])
+    for name in ["Thandi", "Pieter", "Aisha"] {
+      expect rows(quoted).has("{name} Cape Town Cape Town 1-5")
+    }
+
+    expect rows(quoted).has("Total fixed fee 18,500.00")
+    expect rows(quoted).has("Estimated total 23,358.25")
+  })
+}
+
+test "an unpaid hand still eats" with scenarios {
+  with_tool(() => {
+    quoted = run_edited(knysna, [
+      (`"day_rate": 900`, `"day_rate": 0`),
+      hours_home("Pieter", `"Knysna": 8`),
+    ])
+    expect fee_rows(quoted)[1..3]
+      == ["Pieter, 3 days at 0.00 0.00", "Pieter, 1 travel day at 0.00 0.00"]
+    expect rows(quoted).has("Provisions 1,620.00")
+    expect rows(quoted).has("Estimated total 13,678.25")
+  })
+}
+
+test "with no motoring, she buys no fuel but the least reserve" with scenarios {
+  with_tool(() => {
+    under_sail: List<Edit> = [
+      (`"litres_aboard": 15`, `"litres_aboard": 0`),
+      (`"motoring_percent": 50`, `"motoring_percent": 0`),
+      (`"motoring_percent": 100`, `"motoring_percent": 0`),
+    ]
+    empty = run_edited(knysna, under_sail)
+    expect buy_column(empty) == "0, 0"
+    expect rows(empty).has("Estimated total 18,000.50")
+
+    quoted = run_edited(knysna, under_sail + [practice(`"min_reserve_litres": 45`)])
+    expect fuel_rows(quoted) == ["Cape Town 0 45 0 45 1 987.75", "Mossel Bay 45 0 0 45 1 0.00"]
+    expect rows(quoted).has("Estimated total 19,288.25")
+  })
+}
+
+test "fuel that's left at the end isn't credited" with scenarios {
+  with_tool(() => {
+    quoted = run_edited(knysna, [
+      (`"tank_litres": 40`, `"tank_litres": 200`),
+      (`"litres_aboard": 15`, `"litres_aboard": 200`),
+    ])
+    expect fuel_rows(quoted)[1] == "Mossel Bay 150 0 20 130 0 0.00"
+    expect rows(quoted).has("Fuel 0.00")
+    expect rows(quoted).has("Estimated total 14,740.50")
+  })
+}
+
+test "too much for one leg is reported first, then a dry first port, then a run" with scenarios {
+  with_tool(() => {
+    too_little = "but the tanks and permitted cans hold"
+    (aboard, cans, reason) = each(
+      (7, 2, "leg 2 needs 101 L of fuel with its reserve, {too_little} 100 L"),
+      (7, 3, "no fuel is sold at Cape Town, where the yacht needs 8 L but has 7 L"),
+      (8, 3, "legs 2 to 4 need 140 L of fuel with the reserve, {too_little} 120 L"),
+    )
+
+    expect run_edited(swakopmund, [
+      no_fuel_before("Saldanha"),
+      no_fuel_before("Spencer Bay"),
+      (`"fuel_per_litre": 24.50`, `"fuel_on_sale": false`),
+      (`"litres_aboard": 50, "max_cans": 4`, "\"litres_aboard\": {aboard}, \"max_cans\": {cans}"),
+    ]) == stopped(1, "refused: {reason}")
+  })
+}
+
+test "names that are only nearly alike are two people" with scenarios {
+  with_tool(() => {
+    quoted = run_edited(knysna, [("Pieter", "O'Neil"), ("Aisha", `O\u2019Neil`)])
+    expect fee_rows(quoted)[1..3]
+      == ["O'Neil, 3 days at 900.00 2,700.00", "O\u{2019}Neil, 3 days at 800.00 2,400.00"]
+    expect rows(quoted).has("Estimated total 16,378.25")
+  })
+}
+
+test "the Turkish dotless i doesn't match I" with scenarios {
+  with_tool(() => {
+    expect run_edited(knysna, [
+      (`"to": "Knysna"`, `"to": "Ayd\u0131n"`),
+      (`"Knysna": 700`, `"AYDIN": 700`),
+      (`"Knysna": 0`, `"AYDIN": 700`),
+    ]) == stopped(1, "refused: Thandi leaves at Aydın, but has no fare home from there")
+  })
+}
+
+test "a refusal gets no direction marks" with scenarios {
+  with_tool(() => {
+    expect run_edited(knysna, [(`"to": "Mossel Bay"`, `"to": "\u05d0\u05d9\u05dc\u05ea"`)])
+      == stopped(1, "refused: Aisha leaves at אילת, but has no fare home from there")
+  })
+}
