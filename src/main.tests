@@ -1,64 +1,38 @@
 // These tests run the real main on a simulated machine.
 import server/scenarios { CommandResult, run_command, start_command }
 import ./direction { Base, displayed }
-
-const knysna: [u8] = embed "../examples/knysna.json"
-
-// The figures in this one are worked by hand in quote.tests.
-const knysna_quote: [u8] = embed "../examples/knysna.txt"
-
-const swakopmund: [u8] = embed "../examples/swakopmund.json"
-
-// These figures were worked by hand too. The legs end at hours 43, 154, 195, 240 and 252.
-const swakopmund_quote: [u8] = embed "../examples/swakopmund.txt"
-
-const grenada: [u8] = embed "../examples/grenada.json"
-const grenada_quote: [u8] = embed "../examples/grenada.txt"
+import ./examples {
+  Edit, edited, grenada, grenada_quote, knysna, knysna_quote, replaced, swakopmund,
+  swakopmund_quote,
+}
 
 fn with_tool(scene: fn()) {
-  scenarios.run(main, autostart: false, files: [("knysna.json", knysna.utf8_lossy())], scene)
+  scenarios.run(main, autostart: false, files: [("knysna.json", knysna)], scene)
 }
 
-// Quotes the example with some of its text replaced.
-fn run_changed(before: Str, after: Str) -> CommandResult {
-  run_command("", input: knysna.utf8_lossy().replace(before, after))
+// Quotes an example with each of these pieces of its text replaced.
+fn run_edited(example: Str, edits: [Edit]) -> CommandResult {
+  run_command("", input: edited(example, edits))
 }
 
-// Quotes the example by her own crew rules, each of which is its `from_miles` and its crew.
-fn run_with_rules(rules: [(Int, Int)]) -> CommandResult {
+// Gives her own crew rules, each of which is its `from_miles` and its crew.
+fn crew_rules(rules: [(Int, Int)]) -> Edit {
   listed = rules.map(((miles, crew)) => "\{\"from_miles\": {miles}, \"crew\": {crew}}").join(", ")
-  run_changed(`"rates"`, `"practice": {"crew_rules": [` + listed + `]}, "rates"`)
+  practice("\"crew_rules\": [{listed}]")
 }
 
-// Quotes the example with other speeds, and another share of motoring, on the leg with this index.
-fn run_with_speeds(leg: Size, sail: Int, motor: Int, percent: Int) -> CommandResult {
-  run_changed(
-    [speeds_json(5, 7, 50), speeds_json(5, 6, 100)][leg],
-    speeds_json(sail, motor, percent),
-  )
+// Gives other speeds, and another share of motoring, to the Knysna example's leg with this index.
+fn speeds(leg: Size, sail: Int, motor: Int, percent: Int) -> Edit {
+  ([speeds_json(5, 7, 50), speeds_json(5, 6, 100)][leg], speeds_json(sail, motor, percent))
 }
 
 fn speeds_json(sail: Int, motor: Int, percent: Int) -> Text {
   "\"sail_knots\": {sail}, \"motor_knots\": {motor},\n     \"motoring_percent\": {percent}"
 }
 
-// Quotes an example with each of these pieces of its text replaced.
-fn run_edited(example: [u8], edits: [Edit]) -> CommandResult {
-  var input = example.utf8_lossy()
-  for (before, after) in edits {
-    expect input.count(before) == 1
-    input = input.replace(before, after)
-  }
-
-  run_command("", input: input)
-}
-
-type Edit = (Text, Text)
-
 // Returns the text of an example from just after `start` to the next `end`.
-fn between(example: [u8], start: Str, end: Str) -> Text {
-  text = example.utf8_lossy()
-  rest = text.cut_text(start).1 else panic("the example has no such text")
+fn between(example: Str, start: Str, end: Str) -> Text {
+  rest = example.cut_text(start).1 else panic("the example has no such text")
   rest.cut_text(end).0
 }
 
@@ -109,39 +83,39 @@ fn stopped(exit_code: u8, message: Str) -> CommandResult {
 
 test "a delivery is read from a file or from standard input" with scenarios {
   with_tool(() => {
-    quoted = CommandResult { stdout: knysna_quote.utf8_lossy() }
+    quoted = CommandResult { stdout: knysna_quote }
     expect run_command("knysna.json") == quoted
-    expect run_command("", input: knysna.utf8_lossy()) == quoted
+    expect run_command("", input: knysna) == quoted
   })
 }
 
 // Aisha joins at Saldanha on day 2, and stays aboard to Spencer Bay though that leg needs only two.
 test "a quote shows a late joiner, who's aboard each leg, and its currency" with scenarios {
   with_tool(() => {
-    expect run_command("", input: swakopmund)
-      == CommandResult { stdout: swakopmund_quote.utf8_lossy() }
+    expect run_command("", input: swakopmund) == CommandResult { stdout: swakopmund_quote }
   })
 }
 
 test "an ocean crossing is quoted by her own practice" with scenarios {
   with_tool(() => {
-    expect run_command("", input: grenada) == CommandResult { stdout: grenada_quote.utf8_lossy() }
+    expect run_command("", input: grenada) == CommandResult { stdout: grenada_quote }
   })
 }
 
 test "a refusal says why, prints no quote and exits with 1" with scenarios {
   with_tool(() => {
-    expect run_changed(`"max_cans": 2`, `"max_cans": 0`) == stopped(
+    expect run_edited(knysna, [max_cans(0)]) == stopped(
       1,
       "refused: leg 1 needs 60 L of fuel with its reserve, "
         + "but the tanks and permitted cans hold 40 L",
     )
-    expect run_changed("240", "1240")
+    expect run_edited(knysna, [("240", "1240")])
       == stopped(1, "refused: leg 1 needs a crew of 4, but the crew list has 3")
-    expect run_changed("Aisha", "thandi") == stopped(1, "refused: thandi is on the crew list twice")
-    expect run_changed(`"Mossel Bay": 450`, "")
+    expect run_edited(knysna, [("Aisha", "thandi")])
+      == stopped(1, "refused: thandi is on the crew list twice")
+    expect run_edited(knysna, [(`"Mossel Bay": 450`, "")])
       == stopped(1, "refused: Aisha leaves at Mossel Bay, but has no fare home from there")
-    expect run_changed("240", "{Int.max_value()}")
+    expect run_edited(knysna, [("240", "{Int.max_value()}")])
       == stopped(1, "refused: the figures are too large to work with")
   })
 }
@@ -149,16 +123,16 @@ test "a refusal says why, prints no quote and exits with 1" with scenarios {
 // A name that's pasted from a message often brings a direction mark with it.
 test "an invisible mark doesn't turn the skipper into her own hand" with scenarios {
   with_tool(() => {
-    expect run_changed("Pieter", `Thandi\u200e`)
+    expect run_edited(knysna, [("Pieter", `Thandi\u200e`)])
       == stopped(1, "refused: Thandi is on the crew list twice")
   })
 }
 
 test "a refusal names the leg that's at fault" with scenarios {
   with_tool(() => {
-    expect run_changed(`"miles": 48`, `"miles": 1048`)
+    expect run_edited(knysna, [(`"miles": 48`, `"miles": 1048`)])
       == stopped(1, "refused: leg 2 needs a crew of 4, but the crew list has 3")
-    expect run_changed(`"miles": 48`, `"miles": 168`) == stopped(
+    expect run_edited(knysna, [(`"miles": 48`, `"miles": 168`)]) == stopped(
       1,
       "refused: leg 2 needs 84 L of fuel with its reserve, "
         + "but the tanks and permitted cans hold 80 L",
@@ -170,29 +144,29 @@ test "the skipper isn't quoted alone for a leg that her rules leave out" with sc
   with_tool(() => {
     refused =
       stopped(1, "refused: no crew rule covers leg 1; add one with from_miles of 240 or less")
-    expect run_with_rules([(2000, 5)]) == refused
-    expect run_with_rules([]) == refused
+    expect run_edited(knysna, [crew_rules([(2000, 5)])]) == refused
+    expect run_edited(knysna, [crew_rules([])]) == refused
   })
 }
 
 // Pieter has no fare from Mossel Bay, where he'd leave if the second leg didn't need him.
 test "a leg with no crew rule is reported ahead of a missing fare" with scenarios {
   with_tool(() => {
-    expect run_with_rules([(240, 3), (49, 2)])
+    expect run_edited(knysna, [crew_rules([(240, 3), (49, 2)])])
       == stopped(1, "refused: no crew rule covers leg 2; add one with from_miles of 48 or less")
   })
 }
 
 test "a rule covers a leg of just its miles, and none has to start at 0" with scenarios {
   with_tool(() => {
-    expect run_with_rules([(240, 3), (48, 2)])
-      == CommandResult { stdout: knysna_quote.utf8_lossy() }
+    expect run_edited(knysna, [crew_rules([(240, 3), (48, 2)])])
+      == CommandResult { stdout: knysna_quote }
   })
 }
 
 test "no cans are permitted unless she says so" with scenarios {
   with_tool(() => {
-    expect run_changed(`, "max_cans": 2`, "") == run_changed(`"max_cans": 2`, `"max_cans": 0`)
+    expect run_edited(knysna, [(`, "max_cans": 2`, "")]) == run_edited(knysna, [max_cans(0)])
   })
 }
 
@@ -212,64 +186,68 @@ test "a figure that the quote depends on can't be left out" with scenarios {
       (`, "provisions_per_day": 180`, "rates.provisions_per_day"),
     )
 
-    expect run_changed(text, "") == stopped(2, "\"{field}\": is needed")
+    expect run_command("", input: replaced(knysna, text, ""))
+      == stopped(2, "\"{field}\": is needed")
   })
 }
 
 test "bad input is pointed out, and exits with 2" with scenarios {
   with_tool(() => {
     expect run_command("other.json") == stopped(2, `"other.json": no such file or folder`)
-    expect run_changed("max_cans", "maxcans")
+    expect run_edited(knysna, [("max_cans", "maxcans")])
       == stopped(2, `"yacht": line 3: maxcans isn't allowed here. Did you mean max_cans?`)
-    expect run_changed(": 15,", ": 41,")
+    expect run_edited(knysna, [(": 15,", ": 41,")])
       == stopped(2, `"yacht": has more fuel aboard than its tanks hold`)
-    expect run_changed(": 50,", ": 101,")
+    expect run_edited(knysna, [(": 50,", ": 101,")])
       == stopped(2, `"legs[0].motoring_percent": must be 0 to 100`)
-    expect run_changed(`"sail_knots": 5`, `"sail_knots": 0`)
+    expect run_command("", input: replaced(knysna, `"sail_knots": 5`, `"sail_knots": 0`))
       == stopped(2, `"legs[0]": sail_knots must be more than 0 unless motoring_percent is 100`)
-    expect run_changed("350", "-350") == stopped(2, `"legs[0].port_fee": must be at least 0`)
-    expect run_changed("21.95", "21.955")
+    expect run_edited(knysna, [("350", "-350")])
+      == stopped(2, `"legs[0].port_fee": must be at least 0`)
+    expect run_edited(knysna, [("21.95", "21.955")])
       == stopped(2, `"rates.fuel_per_litre": must have at most 2 digits after the point`)
-    expect run_changed("Aisha", " ") == stopped(2, `"crew[2].name": can't be blank`)
-    expect run_changed(`"rates"`, `"practice": {"start_hour": 24}, "rates"`)
+    expect run_edited(knysna, [("Aisha", " ")]) == stopped(2, `"crew[2].name": can't be blank`)
+    expect run_edited(knysna, [practice(`"start_hour": 24`)])
       == stopped(2, `"practice.start_hour": must be 0 to 23`)
   })
 }
 
 test "a leg that's all motoring needs no sailing speed" with scenarios {
   with_tool(() => {
-    expect run_with_speeds(1, sail: 0, motor: 6, percent: 100)
-      == CommandResult { stdout: knysna_quote.utf8_lossy() }
+    expect run_edited(knysna, [speeds(1, sail: 0, motor: 6, percent: 100)])
+      == CommandResult { stdout: knysna_quote }
   })
 }
 
 test "a speed that's used can't be 0" with scenarios {
   with_tool(() => {
-    expect run_with_speeds(1, sail: 0, motor: 6, percent: 99)
+    expect run_edited(knysna, [speeds(1, sail: 0, motor: 6, percent: 99)])
       == stopped(2, `"legs[1]": sail_knots must be more than 0 unless motoring_percent is 100`)
-    expect run_with_speeds(0, sail: 5, motor: 0, percent: 1)
+    expect run_edited(knysna, [speeds(0, sail: 5, motor: 0, percent: 1)])
       == stopped(2, `"legs[0]": motor_knots must be more than 0 unless motoring_percent is 0`)
-    expect run_with_speeds(1, sail: 0, motor: 0, percent: 100)
+    expect run_edited(knysna, [speeds(1, sail: 0, motor: 0, percent: 100)])
       == stopped(2, `"legs[1]": motor_knots must be more than 0 unless motoring_percent is 0`)
   })
 }
 
 test "a speed that isn't used still can't be negative or left out" with scenarios {
   with_tool(() => {
-    expect run_with_speeds(1, sail: -1, motor: 6, percent: 100)
+    expect run_edited(knysna, [speeds(1, sail: -1, motor: 6, percent: 100)])
       == stopped(2, `"legs[1].sail_knots": can't be negative`)
-    expect run_with_speeds(0, sail: 5, motor: -1, percent: 0)
+    expect run_edited(knysna, [speeds(0, sail: 5, motor: -1, percent: 0)])
       == stopped(2, `"legs[0].motor_knots": can't be negative`)
-    expect run_changed(speeds_json(5, 6, 100), `"motor_knots": 6, "motoring_percent": 100`)
-      == stopped(2, `"legs[1].sail_knots": is needed`)
-    expect run_changed(speeds_json(5, 7, 50), `"sail_knots": 5, "motoring_percent": 0`)
+    expect run_edited(knysna, [
+      (speeds_json(5, 6, 100), `"motor_knots": 6, "motoring_percent": 100`),
+    ]) == stopped(2, `"legs[1].sail_knots": is needed`)
+    expect run_edited(knysna, [(speeds_json(5, 7, 50), `"sail_knots": 5, "motoring_percent": 0`)])
       == stopped(2, `"legs[0].motor_knots": is needed`)
   })
 }
 
 test "a hand whose name is only an invisible mark isn't paid" with scenarios {
   with_tool(() => {
-    expect run_changed("Pieter", `\u200e`) == stopped(2, `"crew[1].name": can't be blank`)
+    expect run_edited(knysna, [("Pieter", `\u200e`)])
+      == stopped(2, `"crew[1].name": can't be blank`)
   })
 }
 
@@ -292,7 +270,8 @@ test "a quote that can't be written exits with 3" with scenarios {
 
 test "a name can't put control characters in the quote" with scenarios {
   with_tool(() => {
-    result = run_changed(each("Petrel", "Aisha", "Knysna"), `\u001b[2J`)
+    result =
+      run_command("", input: replaced(knysna, each("Petrel", "Aisha", "Knysna"), `\u001b[2J`))
     expect result.exit_code == 0 and not result.stdout.has(27)
   })
 }
@@ -417,7 +396,7 @@ test "a first port with no fuel is refused unless enough is aboard" with scenari
 test "the cheapest plan buys another can only if it pays for itself" with scenarios {
   with_tool(() => {
     cheapest = practice(`"cheapest_fuel": true`)
-    expect run_edited(knysna, [cheapest]) == CommandResult { stdout: knysna_quote.utf8_lossy() }
+    expect run_edited(knysna, [cheapest]) == CommandResult { stdout: knysna_quote }
 
     dearer: Edit = (`"fuel_per_litre": 25`, `"fuel_per_litre": 45`)
     saving = run_edited(knysna, [cheapest, dearer])
@@ -493,7 +472,7 @@ test "getting home at midnight doesn't start another day" with scenarios {
 test "a journey that ends on the last day aboard isn't paid again" with scenarios {
   with_tool(() => {
     expect run_edited(knysna, [hours_home("Aisha", `"Mossel Bay": 16`)])
-      == CommandResult { stdout: knysna_quote.utf8_lossy() }
+      == CommandResult { stdout: knysna_quote }
 
     later = run_edited(knysna, [hours_home("Aisha", `"Mossel Bay": 17`)])
     expect rows(later).has("Aisha, 1 travel day at 800.00 800.00")
@@ -529,8 +508,7 @@ test "hours of 0, no hours at all, or those of someone who stays ashore will do"
       (`"Sipho"`, `"Sipho", "fares_home": {"Saldanha": 250}, "hours_home": {"Saldanha": 3}`),
     )
 
-    expect run_edited(swakopmund, [change])
-      == CommandResult { stdout: swakopmund_quote.utf8_lossy() }
+    expect run_edited(swakopmund, [change]) == CommandResult { stdout: swakopmund_quote }
   })
 }
 
@@ -539,10 +517,8 @@ test "a missing crew rule, or their own fare, is reported ahead of missing hours
     elsewhere = hours_home("Aisha", `"Lüderitz": 14`)
     expect run_edited(swakopmund, [elsewhere, (`"Walvis Bay": 2750, `, "")])
       == stopped(1, "refused: Aisha leaves at Walvis Bay, but has no fare home from there")
-    expect run_edited(swakopmund, [
-      elsewhere,
-      practice(`"crew_rules": [{"from_miles": 60, "crew": 3}]`),
-    ]) == stopped(1, "refused: no crew rule covers leg 5; add one with from_miles of 20 or less")
+    expect run_edited(swakopmund, [elsewhere, crew_rules([(60, 3)])])
+      == stopped(1, "refused: no crew rule covers leg 5; add one with from_miles of 20 or less")
   })
 }
 
@@ -628,7 +604,7 @@ test "one person can't have two spellings of a port" with scenarios {
 test "a pasted name prints as it reads" with scenarios {
   with_tool(() => {
     pasted = each(`\u202aPieter\u202c`, `\u2066Pieter\u2069`, `Pieter\t`)
-    expect run_changed("Pieter", pasted) == CommandResult { stdout: knysna_quote.utf8_lossy() }
+    expect run_edited(knysna, [("Pieter", pasted)]) == CommandResult { stdout: knysna_quote }
     expect run_edited(knysna, [("Pieter", pasted), (`"Knysna": 0`, "")])
       == stopped(1, "refused: Pieter leaves at Knysna, but has no fare home from there")
   })
@@ -636,7 +612,7 @@ test "a pasted name prints as it reads" with scenarios {
 
 test "a control character inside a name is still disarmed" with scenarios {
   with_tool(() => {
-    expect rows(run_changed("Pieter", each(`Pie\tter`, `Pie\nter`)))
+    expect rows(run_edited(knysna, [("Pieter", each(`Pie\tter`, `Pie\nter`))]))
       .has("Pie\u{fffd}ter Cape Town Knysna 1-3")
     expect run_edited(knysna, [("Pieter", `Pie\n\u001bter`), (`"Knysna": 0`, "")])
       == stopped(1, `refused: Pie\x0a\x1bter leaves at Knysna, but has no fare home from there`)
@@ -652,13 +628,13 @@ test "a port in Hebrew leaves each figure under its heading" with scenarios {
   with_tool(() => {
     base = each(Base.all)
     eilat = displayed("אילת", base)
-    to_eilat = knysna.utf8_lossy().replace("Mossel Bay", "אילת")
+    to_eilat = replaced(knysna, "Mossel Bay", "אילת")
     seen = rows_seen(run_command("", input: to_eilat), base)
     expect seen.has("{eilat} 10 14 20 4 0 350.00")
     expect seen.has("Cape Town to {eilat} 240 0h 1d 16h 8h 1-3 3")
 
     haifa = displayed("חפה", base)
-    from_haifa = run_command("", input: to_eilat.replace("Cape Town", "חפה"))
+    from_haifa = run_command("", input: replaced(to_eilat, "Cape Town", "חפה"))
     expect rows_seen(from_haifa, base).has("Aisha {haifa} {eilat} 1-3")
   })
 }

@@ -3,6 +3,7 @@ import json
 import unicode
 import ./amounts { Money }
 import ./delivery { CrewRule, Delivery, Leg, Name, Person, Practice, Rates, Yacht }
+import ./examples { edited, knysna }
 import ./quote { CrewMember, LegPlan, Quote }
 
 // No two of these read alike, though some are close.
@@ -182,11 +183,9 @@ test "a port's fare or hours can't be given twice, however it's typed" (
   expect not is_accepted(once, twice)
 }
 
-const knysna: [u8] = embed "../examples/knysna.json"
-
 // Reads an example with these as the skipper's fares and hours.
 fn is_accepted(fares: Str, hours: Str) -> Bool {
-  input = knysna.utf8_lossy().replace(`{"Knysna": 700}`, "{fares}, \"hours_home\": {hours}")
+  input = edited(knysna, [(`{"Knysna": 700}`, "{fares}, \"hours_home\": {hours}")])
   json.try_decode<Delivery>(input) is not none
 }
 

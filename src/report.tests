@@ -1,8 +1,7 @@
 import json
 import ./delivery { Delivery }
 import ./direction { Base, displayed }
-
-const knysna: [u8] = embed "../examples/knysna.json"
+import ./examples { edited, knysna, replaced }
 
 // Every name, port and currency in the example.
 const labels: List<Text> = [
@@ -18,11 +17,12 @@ const labels: List<Text> = [
 
 // Returns the example with something else for each of its labels, and a journey home for Thandi.
 fn relabeled(instead: [Text]) -> Delivery {
-  var input = knysna.utf8_lossy()
-    .replace(`"rates": {`, `"rates": {"currency": "ZAR", `)
-    .replace(`{"Knysna": 700}`, `{"Knysna": 700}, "hours_home": {"Knysna": 8}`)
+  var input = edited(knysna, [
+    (`"rates": {`, `"rates": {"currency": "ZAR", `),
+    (`{"Knysna": 700}`, `{"Knysna": 700}, "hours_home": {"Knysna": 8}`),
+  ])
   for i, label in labels {
-    input = input.replace(json.encode(label), json.encode(instead[i]))
+    input = replaced(input, json.encode(label), json.encode(instead[i]))
   }
 
   json.decode_strict<Delivery>(input)
