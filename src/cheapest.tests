@@ -1,51 +1,41 @@
-import ./amounts { Money, Price }
+import ./amounts { Money }
 import ./delivery { Yacht }
-import ./passage { Need, Stage }
+import ./passage { Need, Stage, sailing, sloop }
 
-const sloop = Yacht { name: "Sloop", tank_litres: 100, litres_per_hour: 2.5, max_cans: 3 }
-
-// Each leg is its burn, which has no reserve, and the price where it starts.
-fn sailing(legs: [(Count, Price)], yacht: Yacht, can_price: Price) -> Passage {
-  stages = legs.map(((burn, price)) => Stage {
-    need: Need { burn, with_reserve: burn },
-    on_sale: true,
-    price,
-  })
-
-  Passage { yacht, from: "Cape Town", stages, can_price }
-}
+// Neither leg has a reserve.
+const two_legs: List<(Count, Count)> = [(80, 80), (50, 50)]
 
 fn purchases(route: Passage) -> List<Int> { plan(route).map(stop => stop.bought) }
 
 test "a can is bought only if it saves more than it costs" {
-  legs: List<(Count, Price)> = [(80, 20), (50, 30)]
-  expect purchases(sailing(legs, sloop, 200)) == [100, 30]
-  expect purchases(sailing(legs, sloop, 199.99)) == [120, 10]
-  expect purchases(sailing(legs, sloop, 100)) == [120, 10]
-  expect purchases(sailing(legs, sloop, 99.99)) == [130, 0]
+  route = sailing(two_legs, sloop, prices: [20, 30])
+  expect purchases(Passage { ..route, can_price: 200 }) == [100, 30]
+  expect purchases(Passage { ..route, can_price: 199.99 }) == [120, 10]
+  expect purchases(Passage { ..route, can_price: 100 }) == [120, 10]
+  expect purchases(Passage { ..route, can_price: 99.99 }) == [130, 0]
 }
 
 test "a can may pay for itself over several fillings" {
-  legs: List<(Count, Price)> = [(100, 20), (20, 30), (100, 20), (20, 30)]
-  expect purchases(sailing(legs, sloop, 399.99)) == [120, 0, 120, 0]
-  expect purchases(sailing(legs, sloop, 400)) == [100, 20, 100, 20]
+  route = sailing([(100, 100), (20, 20), (100, 100), (20, 20)], sloop, prices: [20, 30, 20, 30])
+  expect purchases(Passage { ..route, can_price: 399.99 }) == [120, 0, 120, 0]
+  expect purchases(Passage { ..route, can_price: 400 }) == [100, 20, 100, 20]
 }
 
 test "free fuel and free cans aren't taken before they're needed" {
-  expect purchases(sailing([(80, 0), (50, 0)], sloop, 0)) == [80, 50]
-  expect purchases(sailing([(80, 0), (50, 1)], sloop, 0)) == [130, 0]
+  expect purchases(sailing(two_legs, sloop, prices: [0, 0], can_price: 0)) == [80, 50]
+  expect purchases(sailing(two_legs, sloop, prices: [0, 1], can_price: 0)) == [130, 0]
 }
 
 test "tanks and cans of any size or number don't overflow" {
   most = Int.max_value()
   yacht = Yacht { ..sloop, tank_litres: each(0, most), max_cans: most, can_litres: each(1, most) }
-  expect purchases(sailing([(80, 20), (50, 30)], yacht, 1)) == [130, 0]
+  expect purchases(sailing(two_legs, yacht, prices: [20, 30], can_price: 1)) == [130, 0]
 }
 
 test "a price that's too large to pay is passed by" {
   dearest = Money.units(Int.max_value())
-  expect purchases(sailing([(80, 20), (50, dearest)], sloop, 300)) == [130, 0]
-  expect purchases(sailing([(80, 20), (50, 30)], sloop, dearest)) == [100, 30]
+  expect purchases(sailing(two_legs, sloop, prices: [20, dearest], can_price: 300)) == [130, 0]
+  expect purchases(sailing(two_legs, sloop, prices: [20, 30], can_price: dearest)) == [100, 30]
 }
 
 // These figures are small enough to try every plan, and for ties to be common.

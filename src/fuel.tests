@@ -1,16 +1,4 @@
-// This holds 100 litres in its tanks, and 160 with every can.
-const sloop = Yacht { name: "Sloop", tank_litres: 100, litres_per_hour: 2.5, max_cans: 3 }
-
-// Each leg is its burn, and that with its reserve. The legs with no fuel are given by their
-// indexes.
-fn sailing(litres: [(Count, Count)], yacht: Yacht, no_fuel: [Int] = []) -> Passage {
-  stages = List.filled_by(litres.size, leg => {
-    (burn, with_reserve) = litres[leg]
-    Stage { need: Need { burn, with_reserve }, on_sale: not no_fuel.has(leg), price: 20 }
-  })
-
-  Passage { yacht, from: "Cape Town", stages, can_price: 300 }
-}
+import ./passage { sailing, sloop }
 
 test "only the hours under engine burn fuel" {
   leg = Leg { to: "Knysna", miles: 240, sail_knots: 5, motor_knots: 7, motoring_percent: 50 }

@@ -5,6 +5,7 @@ import ./amounts { Money }
 import ./delivery { CrewRule, Delivery, Leg, Name, Person, Practice, Rates, Yacht }
 import ./examples { edited, knysna }
 import ./quote { CrewMember, LegPlan, Quote }
+import ./samples { pick }
 
 // No two of these read alike, though some are close.
 const people: List<Text> = [
@@ -30,8 +31,6 @@ fn chars_with(property: Str) -> List<Char> {
 
   chars
 }
-
-fn pick<T: Copy>(items: [T], which: Size) -> T { items[which % items.size] }
 
 // A change to how a name is typed that leaves it reading as the same name.
 type Retyping =

@@ -2,6 +2,7 @@ import json
 import ./delivery { Delivery }
 import ./direction { Base, displayed }
 import ./examples { edited, knysna, replaced }
+import ./samples { pick }
 
 // Every name, port and currency in the example.
 const labels: List<Text> = [
@@ -42,12 +43,11 @@ fn refusals(trip: Delivery) -> List<Text> {
   })
 }
 
-const direction_marks = "\u{61c}\u{200e}\u{200f}\u{202a}\u{202b}\u{202c}\u{202d}\u{202e}"
-  + "\u{2066}\u{2067}\u{2068}\u{2069}"
+const direction_marks =
+  "\u{61c}\u{200e}\u{200f}\u{202a}\u{202b}\u{202c}\u{202d}\u{202e}".char_list()
+    + "\u{2066}\u{2067}\u{2068}\u{2069}".char_list()
 
-const breaks = "\t\n\u{b}\u{c}\r\u{85}\u{2028}\u{2029}"
-
-fn pick(chars: Str, which: Size) -> Char { chars.char_list()[which % chars.char_count()] }
+const breaks = "\t\n\u{b}\u{c}\r\u{85}\u{2028}\u{2029}".char_list()
 
 // Something that comes along when a name is pasted.
 type Stray = mark(which: Size, at: Size) | before(which: Size) | after(which: Size)
@@ -96,9 +96,8 @@ const foreign: List<Text> = [
 // Returns the lines of the quote, with each label in just the columns that are set aside for it.
 // Greek letters hold those columns while it's laid out, and `written` says what goes there.
 fn laid_out(instead: [Text], written: fn(Str) -> Text) -> List<Text> {
-  holders =
-    List.filled_by(instead.size, i => { "{pick("αβγδεζηθ", i)}".repeat(instead[i].char_count()) })
-
+  greek = "αβγδεζηθ".char_list()
+  holders = List.filled_by(instead.size, i => "{greek[i]}".repeat(instead[i].char_count()))
   var page = text(quote.price(relabeled(holders)))
   for i, holder in holders { page = page.replace(holder, written(instead[i])) }
   page.lines().map(line => "{line}")
