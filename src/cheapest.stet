@@ -32,14 +32,14 @@ spec fn is_last_that_pays(route: Passage, ahead: [Run], fewest: Int, cans: Int) 
 fn cost_with(route: Passage, ahead: [Run], cans: Count) -> i128 {
   require ahead.size == route.stages.size
   proved require fuel.can_buy(route, ahead, cans)
-  claim succeeds or (fails :too_large and not ordinary.is_route(route))
+  claim succeeds or (fails :too_large and not ordinary.is_passage(route))
   claim if succeeds { result == least_cost(route, ahead, cans) }
 
   spec aboard = loading(route, ahead, cans).aboard
   var cost = i128(cans) * route.can_price.units
   for leg, stop in fuel.buy(route, ahead, cans) {
     invariant cost == route.spent(aboard, leg) + cans * route.can_price.units
-    invariant if ordinary.is_route(route) { cost <= (leg + 1) * (1 << 100) }
+    invariant if ordinary.is_passage(route) { cost <= (leg + 1) * ordinary.purchase_cents }
 
     prove stop.bought == route.bought(aboard, leg)
     spent = i128(stop.bought) * route.stages[leg].price.units
@@ -54,7 +54,7 @@ fn cost_with(route: Passage, ahead: [Run], cans: Count) -> i128 {
 fn best_cans(route: Passage, ahead: [Run], fewest: Count) -> Count {
   require ahead.size == route.stages.size
   proved require is_ready(route, ahead, fewest)
-  claim succeeds or (fails :too_large and not ordinary.is_route(route))
+  claim succeeds or (fails :too_large and not ordinary.is_passage(route))
   claim if succeeds {
     route.is_in_range(result) and is_last_that_pays(route, ahead, fewest, result)
   }

@@ -58,7 +58,7 @@ pub fn need(leg: Leg, earlier: Count, yacht: Yacht, practice: Practice) -> Need 
 
   claim if ordinary.is_leg(leg)
       and ordinary.is_fuel_use(yacht, practice)
-      and earlier <= 999 * ordinary.leg_burn {
+      and earlier <= (ordinary.leg_count - 1) * ordinary.leg_burn {
     succeeds and ordinary.is_need(result)
   }
 
@@ -89,7 +89,7 @@ pub spec fn is_passage_of(route: Passage, delivery: Delivery) -> Bool {
 pub fn passage_of(delivery: Delivery) -> Passage {
   claim succeeds or fails :too_large
   claim if succeeds { is_passage_of(result, delivery) }
-  claim if ordinary.is_delivery(delivery) { succeeds and ordinary.is_route(result) }
+  claim if ordinary.is_delivery(delivery) { succeeds and ordinary.is_passage(result) }
 
   Delivery { yacht, rates, practice, .. } = delivery
   var stages = List<Stage>(), since_fuel: Count = 0
@@ -164,7 +164,7 @@ pub spec fn is_fit(stops: [Fuelling], cans: Int, route: Passage) -> Bool {
   add_up(stops, route)
     and route.allows(plan_of(stops, cans))
     and route.is_thrifty(plan_of(stops, cans))
-    and if ordinary.is_route(route) {
+    and if ordinary.is_passage(route) {
       cans <= ordinary.passage_litres and stops.sum(stop => stop.bought) <= ordinary.passage_litres
     }
 }
@@ -183,7 +183,7 @@ pub spec fn buys_shortfalls(chosen: Plan, route: Passage) -> Bool {
 // A passage is only refused if no plan can fuel it, or its litres are beyond the ordinary.
 pub spec fn is_fair(refusal: Refusal, route: Passage) -> Bool {
   if refusal is :too_large {
-    not ordinary.is_route(route)
+    not ordinary.is_passage(route)
   } else {
     route.is_short(refusal) and not route.has_plan()
   }

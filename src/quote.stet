@@ -60,10 +60,10 @@ pub data Expenses {
 
 // The pay, travel pay, provisions and fares are each small enough to add to the rest.
 spec fn costs_are_small(members: [CrewMember]) -> Bool {
-  members.sum(member => member.pay).units <= ordinary.subtotal
-    and members.sum(member => member.travel_pay).units <= ordinary.subtotal
-    and members.sum(member => member.provisions).units <= ordinary.subtotal
-    and members.sum(member => member.fare_home).units <= ordinary.subtotal
+  members.sum(member => member.pay).units <= ordinary.subtotal_cents
+    and members.sum(member => member.travel_pay).units <= ordinary.subtotal_cents
+    and members.sum(member => member.provisions).units <= ordinary.subtotal_cents
+    and members.sum(member => member.fare_home).units <= ordinary.subtotal_cents
 }
 
 fn engage(delivery: Delivery, timings: [Timing], place: Size, stint: Stint) -> CrewMember {
@@ -151,19 +151,19 @@ fn engage_crew(delivery: Delivery, timings: [Timing], stints: [Stint]) -> List<C
   var members = List<CrewMember>()
   for place, stint in stints {
     invariant if is_ordinary {
-      members.sum(member => member.pay).units <= place * (ordinary.subtotal / 100)
+      members.sum(member => member.pay).units <= place * ordinary.person_cents
     }
 
     invariant if is_ordinary {
-      members.sum(member => member.travel_pay).units <= place * (ordinary.subtotal / 100)
+      members.sum(member => member.travel_pay).units <= place * ordinary.person_cents
     }
 
     invariant if is_ordinary {
-      members.sum(member => member.provisions).units <= place * (ordinary.subtotal / 100)
+      members.sum(member => member.provisions).units <= place * ordinary.person_cents
     }
 
     invariant if is_ordinary {
-      members.sum(member => member.fare_home).units <= place * (ordinary.subtotal / 100)
+      members.sum(member => member.fare_home).units <= place * ordinary.person_cents
     }
 
     members.push(engage(delivery, timings, place, stint))
@@ -201,7 +201,7 @@ fn plan_legs(
   spec is_ordinary =
     ordinary.is_delivery(delivery) and stops.sum(stop => stop.bought) <= ordinary.passage_litres
   claim if is_ordinary {
-    succeeds and result.sum(leg => leg.fuel_cost).units <= ordinary.subtotal
+    succeeds and result.sum(leg => leg.fuel_cost).units <= ordinary.subtotal_cents
   }
 
   claim if succeeds {
@@ -223,12 +223,13 @@ fn plan_legs(
   var legs = List<LegPlan>()
   for i, leg in delivery.legs {
     invariant if is_ordinary {
-      legs.sum(each => each.fuel_cost).units <= stops[..i].sum(stop => stop.bought) * 100_000_000
+      legs.sum(each => each.fuel_cost).units
+        <= stops[..i].sum(stop => stop.bought) * ordinary.price_cents
     }
 
     spec each_litre = leg.fuel_per_litre else delivery.rates.fuel_per_litre
     prove if is_ordinary {
-      stops[i].bought * each_litre.units <= stops[i].bought * 100_000_000
+      stops[i].bought * each_litre.units <= stops[i].bought * ordinary.price_cents
     }
 
     legs.push(LegPlan {
@@ -255,10 +256,10 @@ fn add_up_expenses(
 ) -> Expenses {
   claim succeeds or fails :too_large
   spec is_ordinary = ordinary.is_delivery(delivery)
-    and legs.sum(leg => leg.fuel_cost).units <= ordinary.subtotal
+    and legs.sum(leg => leg.fuel_cost).units <= ordinary.subtotal_cents
     and costs_are_small(members)
     and can_count <= ordinary.passage_litres
-  claim if is_ordinary { succeeds and result.total.units <= 5 * ordinary.subtotal }
+  claim if is_ordinary { succeeds and result.total.units <= ordinary.expenses_cents }
   claim if succeeds {
     result.fuel == legs.sum(leg => leg.fuel_cost)
       and result.cans == delivery.rates.fuel_can * can_count
@@ -270,9 +271,9 @@ fn add_up_expenses(
   }
 
   prove if is_ordinary {
-    delivery.legs.sum(leg => leg.port_fee).units <= 1000 * 100_000_000
+    delivery.legs.sum(leg => leg.port_fee).units <= ordinary.leg_count * ordinary.price_cents
   } by {
-    sum_bounds(delivery.legs, leg => leg.port_fee.units, 0, 100_000_000)
+    sum_bounds(delivery.legs, leg => leg.port_fee.units, 0, ordinary.price_cents)
   }
 
   fuel_cost = total_of(legs.map(leg => leg.fuel_cost))

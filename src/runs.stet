@@ -22,7 +22,7 @@ pub spec fn is_from(run: Run, leg: Int, route: Passage, target: Target) -> Bool 
     and every later in leg + 1..run.end {
       not ends_run(route.stages[leg], route.stages[later], target)
     }
-    and if ordinary.is_route(route) {
+    and if ordinary.is_passage(route) {
       run.need.with_reserve <= run.need.burn + ordinary.reserve_litres
         and run.need.burn <= (run.end - leg) * ordinary.leg_burn
     }
@@ -47,7 +47,7 @@ fn joined(first: Need, second: Need) -> Need {
 
 // Returns the run that starts with each leg.
 pub fn by_leg(route: Passage, target: Target) -> List<Run> {
-  claim succeeds or (fails :too_large and not ordinary.is_route(route))
+  claim succeeds or (fails :too_large and not ordinary.is_passage(route))
   claim if succeeds { are_of(result, route, target) }
 
   stages = route.stages

@@ -54,7 +54,7 @@ pub fn average_speed(leg: Leg) -> Positive {
 fn time_leg(leg: Leg, start: Count, practice: Practice) -> Timing {
   claim if succeeds { result.start == start and is_time_for(result, leg, practice) }
   claim if ordinary.is_leg(leg)
-      and practice.weather_percent <= 300
+      and ordinary.is_weather(practice.weather_percent)
       and start <= ordinary.days * 24 {
     succeeds and result.end <= start + ordinary.leg_hours
   }
@@ -88,13 +88,13 @@ pub fn plan(legs: [Leg], practice: Practice) -> List<Timing> {
     every i, leg in legs { is_time_for(result[i], leg, practice) }
   }
 
-  claim if ordinary.is_passage(legs, practice) {
+  claim if ordinary.are_legs(legs, practice) {
     succeeds and every timing in result { timing.end <= ordinary.days * 24 }
   }
 
   var timings = List<Timing>()
   for at, leg in legs {
-    invariant if ordinary.is_passage(legs, practice) {
+    invariant if ordinary.are_legs(legs, practice) {
       every timing in timings { timing.end <= 24 + at * ordinary.leg_hours }
     }
 

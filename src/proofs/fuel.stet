@@ -30,7 +30,7 @@ proof fn load_lasts_and_fits(route: Passage, ahead: [Run], cans: Int, leg: Int) 
 
   spec litres = load(route, ahead, cans, leg)
   claim route.stages[leg].need.with_reserve <= route.least(leg) <= litres <= room(route.yacht, cans)
-  claim if ordinary.is_route(route) {
+  claim if ordinary.is_passage(route) {
     litres <= max(route.yacht.litres_aboard, ordinary.passage_litres)
   }
 
@@ -70,7 +70,7 @@ proof fn purchases_are_small(route: Passage, ahead: [Run], cans: Int, stops: [Fu
     stop.carried_over + stop.bought == load(route, ahead, cans, leg)
   }
 
-  require ordinary.is_route(route)
+  require ordinary.is_passage(route)
 
   spec bought = stops[..end].sum(stop => stop.bought)
   claim route.burned(end) <= end * ordinary.leg_burn
@@ -98,12 +98,12 @@ pub proof fn purchases_are_fit(
   claim is_fit(stops, used, route)
 
   chosen = plan_of(stops, used)
-  if ordinary.is_route(route) { purchases_are_small(route, ahead, cans, stops, stops.size) }
+  if ordinary.is_passage(route) { purchases_are_small(route, ahead, cans, stops, stops.size) }
   loading_is_allowed(route, ahead, cans)
   prove every leg, stop in stops {
     stop.cans <= cans
       and chosen.aboard[leg] <= room(route.yacht, used)
-      and if ordinary.is_route(route) { stop.cans <= ordinary.passage_litres }
+      and if ordinary.is_passage(route) { stop.cans <= ordinary.passage_litres }
   } by {
     load_lasts_and_fits(route, ahead, cans, leg)
   }
