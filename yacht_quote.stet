@@ -7,6 +7,7 @@ import ./src/crew
 import ./src/delivery
 import ./src/fuel
 import ./src/passage
+import ./src/pricing
 import ./src/quote
 import ./src/refusal
 import ./src/report
@@ -48,10 +49,10 @@ pub type Refusal = refusal.Refusal
 // Plans the passage and prices it, or says why it can't be done.
 pub fn price(trip: Delivery) -> Quote fails Refusal {
   // These pass on to callers all that's proved of quotes and refusals.
-  claim if succeeds { result == quote.price(trip) }
-  claim if fails reason { quote.price(trip) fails same and same == reason }
+  claim if succeeds { result == pricing.price(trip) }
+  claim if fails reason { pricing.price(trip) fails same and same == reason }
 
-  quote.price(trip)
+  pricing.price(trip)
 }
 
 // Lays a quote out as plain text for the yacht's owner.

@@ -2,7 +2,7 @@
 
 pub const knysna: Str = embed "../examples/knysna.json"
 
-// The figures in this one are worked by hand in quote.tests.
+// The figures in this one are worked by hand in pricing.tests.
 pub const knysna_quote: Str = embed "../examples/knysna.txt"
 
 pub const swakopmund: Str = embed "../examples/swakopmund.json"

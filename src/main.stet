@@ -9,7 +9,7 @@ import io
 import json
 import system
 import ./delivery { Delivery }
-import ./quote
+import ./pricing
 import ./report
 
 // Prices a yacht delivery that's described in JSON.
@@ -30,20 +30,20 @@ fn main() -> u8 {
   // Unless it stops at the command line, as for --help, 0 means that the quote was printed in full.
   claim if result == 0 and cli.read<Options> never failed {
     any read_delivery(_) returned trip {
-      quote.price(trip) returns priced and io.printed() == report.text(priced).bytes
+      pricing.price(trip) returns priced and io.printed() == report.text(priced).bytes
     }
   }
 
   claim if cli.read<Options> never failed {
     (result == 2) == (read_delivery failed _)
-      and (result == 1) == (quote.price failed _)
+      and (result == 1) == (pricing.price failed _)
       and (result == 3) == (io.write_stdout failed _)
       and result <= 3
   }
 
   options = cli.read<Options>("yacht-quote") catch e { return cli.report(e) }
   trip = read_delivery(options.file) catch e { return report_error(2, "{e}") }
-  priced = quote.price(trip) catch e { return report_error(1, "refused: {e}") }
+  priced = pricing.price(trip) catch e { return report_error(1, "refused: {e}") }
   io.write_stdout(report.text(priced)) catch e { return report_error(3, "output was lost: {e}") }
 
   0

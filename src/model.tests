@@ -2,7 +2,7 @@
 // ticks off each person's days in a set. It calls none of the library's code.
 import ./amounts { Money }
 import ./delivery { CrewRule, Delivery, Hundredths, Leg }
-import ./quote
+import ./pricing
 import ./refusal { Refusal }
 import ./samples { Sample, with_all_hours }
 
@@ -212,7 +212,7 @@ fn modeled(trip: Delivery) -> Outcome {
 }
 
 fn quoted(trip: Delivery) -> Outcome {
-  priced = quote.price(trip) catch e { return :refused(e) }
+  priced = pricing.price(trip) catch e { return :refused(e) }
   days: List<Int> = priced.crew.map(member => member.stint.days())
   travel_days: List<Int> = priced.crew.map(member => member.travel_days)
   bought: List<Int> = priced.legs.map(leg => leg.fuel.bought)

@@ -4,6 +4,7 @@ import unicode
 import ./amounts { Money }
 import ./delivery { CrewRule, Delivery, Leg, Name, Person, Practice, Rates, Yacht }
 import ./examples { edited, knysna }
+import ./pricing
 import ./quote { CrewMember, LegPlan, Quote }
 import ./samples { pick }
 
@@ -63,7 +64,7 @@ fn retyped(name: Str, retypings: [Retyping]) -> Text {
 
 // Returns who's paid for a leg that needs a crew of two.
 fn paid(skipper: Name, hand: Name) -> List<Name> {
-  priced = quote.price(Delivery {
+  priced = pricing.price(Delivery {
     yacht: Yacht { name: "Petrel", tank_litres: 0, litres_per_hour: 0 },
     from: "Cape Town",
     legs: [Leg { to: "Saldanha", miles: 62, sail_knots: 6, motor_knots: 6, motoring_percent: 0 }],
@@ -140,7 +141,7 @@ fn priced_to(which: Size, in_leg: [Retyping], in_fares: [Retyping], in_hours: [R
   }
 
   to = retyped(ports[which], in_leg)
-  quote.price(Delivery {
+  pricing.price(Delivery {
     yacht: Yacht { name: "Petrel", tank_litres: 80, litres_per_hour: 2.5 },
     from: retyped("Cape Town", in_leg),
     legs: [Leg { to, miles: 62, sail_knots: 6, motor_knots: 6, motoring_percent: 40 }],

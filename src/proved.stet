@@ -1,11 +1,12 @@
 // A speed that isn't used never changes a quote, the fuel settings never change its fixed fee, and
 // `hours_home` never changes its expenses. Each compares two deliveries, so it can't be one of the
-// claims on `quote.price`. They follow from those, which leave no figure of a quote open.
+// claims on `pricing.price`. They follow from those, which leave no figure of a quote open.
 import ./crew
 import ./delivery { Delivery, Leg, Person }
 import ./fuel
 import ./ordinary
 import ./passage { Passage }
+import ./pricing
 import ./quote { CrewMember, Quote }
 import ./reasons
 import ./rules
@@ -37,9 +38,9 @@ pub spec fn are_alike(a: Delivery, b: Delivery) -> Bool {
 
 pub proof fn unused_speeds_change_no_quote(a: Delivery, b: Delivery) {
   require are_alike(a, b)
-  claim if quote.price(a) returns first and quote.price(b) returns second { first == second }
+  claim if pricing.price(a) returns first and pricing.price(b) returns second { first == second }
 
-  if quote.price(a) returns first and quote.price(b) returns second {
+  if pricing.price(a) returns first and pricing.price(b) returns second {
     same_hours(a, b, first, second, a.legs.size)
     same_passage(a, b, fuel.passage_of(a), fuel.passage_of(b))
     prove first.legs.map(leg => leg.fuel) == second.legs.map(leg => leg.fuel)
@@ -54,7 +55,7 @@ pub proof fn unused_speeds_change_no_quote(a: Delivery, b: Delivery) {
 // tested.
 pub proof fn unused_speeds_cause_no_refusal(a: Delivery, b: Delivery) {
   require are_alike(a, b) and ordinary.is_delivery(a)
-  claim if quote.price(a) succeeds { quote.price(b) succeeds } by {
+  claim if pricing.price(a) succeeds { pricing.price(b) succeeds } by {
     prove ordinary.is_delivery(b)
     is_workable_too(a, b)
   }
@@ -104,11 +105,11 @@ pub spec fn are_sailed_alike(a: Delivery, b: Delivery) -> Bool {
 
 pub proof fn fuel_changes_no_fee(a: Delivery, b: Delivery) {
   require are_sailed_alike(a, b) and identical(a.crew, b.crew)
-  claim if quote.price(a) returns first and quote.price(b) returns second {
+  claim if pricing.price(a) returns first and pricing.price(b) returns second {
     first.fixed_fee == second.fixed_fee
   }
 
-  if quote.price(a) returns first and quote.price(b) returns second {
+  if pricing.price(a) returns first and pricing.price(b) returns second {
     same_hours(a, b, first, second, a.legs.size)
     same_crew(a, b, first, second)
   }
@@ -128,14 +129,14 @@ pub spec fn differ_only_in_travel_days(a: [CrewMember], b: [CrewMember]) -> Bool
 
 pub proof fn hours_home_changes_no_expense(a: Delivery, b: Delivery) {
   require differ_only_in_hours_home(a, b)
-  claim if quote.price(a) returns first and quote.price(b) returns second {
+  claim if pricing.price(a) returns first and pricing.price(b) returns second {
     first.expenses == second.expenses
       and first.legs == second.legs
       and first.cans == second.cans
       and differ_only_in_travel_days(first.crew, second.crew)
   }
 
-  if quote.price(a) returns first and quote.price(b) returns second {
+  if pricing.price(a) returns first and pricing.price(b) returns second {
     same_hours(a, b, first, second, a.legs.size)
     same_passage(a, b, fuel.passage_of(a), fuel.passage_of(b))
     prove first.legs.map(leg => leg.fuel) == second.legs.map(leg => leg.fuel)

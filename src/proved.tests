@@ -6,11 +6,11 @@ test "the fuel settings don't change the fixed fee" (sample: Sample) {
   trip.practice.crew_rules = [CrewRule { from_miles: 0, crew: 2 }]
   trip.yacht.max_cans = Int.max_value()
   trip.legs[0].fuel_on_sale = true
-  fee = quote.price(trip).fixed_fee
+  fee = pricing.price(trip).fixed_fee
 
   trip.practice = Practice { ..trip.practice, min_reserve_litres: 0, cheapest_fuel: false }
   for edit leg in trip.legs { leg.fuel_on_sale = true }
-  expect quote.price(trip).fixed_fee == fee
+  expect pricing.price(trip).fixed_fee == fee
 }
 
 test "hours_home doesn't change an expense" (sample: Sample) {
@@ -21,8 +21,8 @@ test "hours_home doesn't change an expense" (sample: Sample) {
   ]
   trip.yacht.max_cans = Int.max_value()
   trip.legs[0].fuel_on_sale = true
-  expenses = quote.price(trip).expenses
+  expenses = pricing.price(trip).expenses
 
   for edit person in trip.crew { person.hours_home = Map() }
-  expect quote.price(trip).expenses == expenses
+  expect pricing.price(trip).expenses == expenses
 }

@@ -1,4 +1,4 @@
-// When a delivery may be refused, stated from what was entered. `quote.price` claims these.
+// When a delivery may be refused, stated from what was entered. `pricing.price` claims these.
 import ./crew
 import ./delivery { Delivery, Person }
 import ./fuel

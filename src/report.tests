@@ -2,6 +2,7 @@ import json
 import ./delivery { Delivery }
 import ./direction { Base, displayed }
 import ./examples { edited, knysna, replaced }
+import ./pricing
 import ./samples { pick }
 
 // Every name, port and currency in the example.
@@ -38,7 +39,7 @@ fn refusals(trip: Delivery) -> List<Text> {
   no_hours.crew[2].hours_home["Elsewhere"] = 1
   no_fuel.legs[0].fuel_on_sale = false
   [twice, no_fare, no_hours, no_fuel].map(refused => {
-    _ = quote.price(refused) catch refusal { return "{refusal}" }
+    _ = pricing.price(refused) catch refusal { return "{refusal}" }
     panic("it wasn't refused")
   })
 }
@@ -68,8 +69,8 @@ fn pasted(name: Str, strays: [Stray]) -> Text {
 test "what's pasted with a name never shows on a quote or in a refusal" (strays: List<Stray>) {
   typed = relabeled(labels)
   trip = relabeled(labels.map(label => pasted(label, strays)))
-  priced = quote.price(trip)
-  expect text(priced) == text(quote.price(typed))
+  priced = pricing.price(trip)
+  expect text(priced) == text(pricing.price(typed))
   expect refusals(trip) == refusals(typed)
   expect priced.crew[0].name == pasted("Thandi", strays)
 }
@@ -98,7 +99,7 @@ const foreign: List<Text> = [
 fn laid_out(instead: [Text], written: fn(Str) -> Text) -> List<Text> {
   greek = "αβγδεζηθ".char_list()
   holders = List.filled_by(instead.size, i => "{greek[i]}".repeat(instead[i].char_count()))
-  var page = text(quote.price(relabeled(holders)))
+  var page = text(pricing.price(relabeled(holders)))
   for i, holder in holders { page = page.replace(holder, written(instead[i])) }
   page.lines().map(line => "{line}")
 }
@@ -111,7 +112,7 @@ test "every name and figure is seen in its place, in whichever direction it's wr
     if is_foreign[i] { foreign[(first + i) % foreign.size] } else { labels[i] }
   })
 
-  page = text(quote.price(relabeled(instead)))
+  page = text(pricing.price(relabeled(instead)))
   expected = laid_out(instead, name => displayed(name, :left_to_right))
   for base in Base.all {
     expect page.lines().map(line => displayed(line, base)) == expected

@@ -1,4 +1,4 @@
-// The rules in NOTES.md, stated about a finished quote. `quote.price` claims each of them.
+// The rules in NOTES.md, stated about a finished quote. `pricing.price` claims each of them.
 
 part proofs/rules
 

@@ -1,5 +1,6 @@
-import ./amounts { Money }
-import ./delivery { CrewRule, Hundredths, Leg, Person, Practice, Rates, Yacht }
+import ./amounts { Money, Price }
+import ./delivery { CrewRule, Hundredths, Leg, Name, Person, Practice, Rates, Yacht }
+import ./quote { Expenses }
 
 fn person(name: Name, day_rate: Price, fares: List<(Text, Price)>) -> Person {
   Person { name, day_rate, fares_home: Map.of_pairs(fares) }
