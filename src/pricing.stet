@@ -26,14 +26,11 @@ pub fn price(delivery: Delivery) -> Quote fails Refusal {
   claim if succeeds { rules.shows_where_people_join_and_leave(result) }
   claim if succeeds { rules.shows_the_crew_required(delivery, result) }
   claim if succeeds { rules.every_leg_is_crewed(delivery, result) }
-  claim if succeeds { rules.no_crew_is_guessed(delivery, result) }
   claim if succeeds { rules.nobody_is_alone_unasked(delivery, result) }
   claim if succeeds { rules.nobody_is_spare(delivery, result) }
   claim if succeeds { rules.nobody_is_paid_twice(delivery, result) }
   claim if succeeds { rules.no_day_is_unpaid(delivery, result) }
-  claim if succeeds { rules.travel_days_follow_the_journey(delivery, result) }
-  claim if succeeds { rules.no_travel_day_is_unpaid(delivery, result) }
-  claim if succeeds { rules.no_journey_is_guessed(delivery, result) }
+  claim if succeeds { rules.pay_follows_the_days(delivery, result) }
   claim if succeeds { rules.hours_follow_the_legs(delivery, result) }
   claim if succeeds { rules.fuel_fits_and_lasts(delivery, result) }
   claim if succeeds { rules.litres_follow_the_legs(delivery, result) }

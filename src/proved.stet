@@ -186,9 +186,7 @@ spec fn is_crewed(trip: Delivery, priced: Quote) -> Bool {
     and rules.every_leg_is_crewed(trip, priced)
     and rules.nobody_is_spare(trip, priced)
     and rules.shows_where_people_join_and_leave(priced)
-    and rules.no_day_is_unpaid(trip, priced)
-    and rules.travel_days_follow_the_journey(trip, priced)
-    and rules.no_travel_day_is_unpaid(trip, priced)
+    and rules.pay_follows_the_days(trip, priced)
     and rules.everyone_gets_home(trip, priced)
     and rules.expenses_are_at_cost(trip, priced)
 }

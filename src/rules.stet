@@ -1,13 +1,30 @@
-// The rules in NOTES.md, stated about a finished quote. `pricing.price` claims each of them.
+// What's true of every quote that `pricing.price` returns.
+//
+// This is where each rule in NOTES.md that must always hold is kept. The other functions here pin
+// down the rest of a quote's figures.
+//
+//  1  Enough crew           every_leg_is_crewed, nobody_is_alone_unasked
+//  2  Each day paid once    nobody_is_paid_twice, no_day_is_unpaid, pay_follows_the_days
+//  3  A trip home           everyone_gets_home
+//  4  Enough fuel           fuel_is_bought_where_sold, fuel_fits_and_lasts, never_runs_dry,
+//                           reserve_covers_the_run, and for refusals reasons.has_no_fuel_plan
+//  5  No fuel bought again  fuel_is_carried_over, no_fuel_is_bought_again
+//  6  The cheapest plan     fuel_is_bought_as_she_chose
+//  7  Fee and expenses      expenses_are_at_cost, fee_is_apart_from_expenses
+//  8  Unused speeds         proved.unused_speeds_change_no_quote
+//  9  The fuel settings     proved.fuel_changes_no_fee
+// 10  Hours home            proved.hours_home_changes_no_expense
+// 11  Retyping a port       ports.find, by names.key, which is only tested (names.tests)
 
 part proofs/rules
 
-import ./crew
+import ./crew { Stint }
 import ./delivery { Delivery, Person }
 import ./fuel
 import ./passage { Plan }
 import ./ports
 import ./quote { LegPlan, Quote }
+import ./reasons
 import ./schedule
 
 // The other rules take this for granted.
@@ -34,17 +51,26 @@ pub spec fn repeats_what_was_entered(delivery: Delivery, quote: Quote) -> Bool {
     and every place, member in quote.crew { member.day_rate == delivery.crew[place].day_rate }
 }
 
-// Each person is shown joining where and when their first leg starts, and leaving as their last
-// ends.
-pub spec fn shows_where_people_join_and_leave(quote: Quote) -> Bool {
-  every member in quote.crew {
-    member.stint.last_leg < quote.legs.size
-      and member.joins_at == quote.legs[member.stint.first_leg].from
-      and member.leaves_at == quote.legs[member.stint.last_leg].to
-      and member.stint.first_day == quote.legs[member.stint.first_leg].timing.start / 24 + 1
-      and member.stint.last_day == (quote.legs[member.stint.last_leg].timing.end - 1) / 24 + 1
-  }
+// The clock
+
+// The clock runs from the start hour without a gap, and gives each leg just the hours that it
+// takes.
+pub spec fn hours_follow_the_legs(delivery: Delivery, quote: Quote) -> Bool {
+  lines_up(delivery, quote)
+    and quote.legs[0].timing.start == delivery.practice.start_hour
+    and every i in 1..quote.legs.size { quote.legs[i].timing.start == quote.legs[i - 1].timing.end }
+    and every i, leg in delivery.legs {
+      schedule.is_time_for(quote.legs[i].timing, leg, delivery.practice)
+    }
 }
+
+// The day that an hour falls on. The clock starts at the midnight before day 1.
+spec fn day_of(hour: Int) -> Int { hour / 24 + 1 }
+
+// The last day that's reached by a time that ends at this hour. Midnight doesn't start another.
+spec fn last_day_by(end: Int) -> Int { day_of(end - 1) }
+
+// Crew
 
 // A leg's `crew_required` is the most that any rule asks of it.
 pub spec fn shows_the_crew_required(delivery: Delivery, quote: Quote) -> Bool {
@@ -61,17 +87,6 @@ pub spec fn every_leg_is_crewed(delivery: Delivery, quote: Quote) -> Bool {
       and every rule in delivery.practice.crew_rules {
         if leg.miles >= rule.from_miles { aboard >= rule.crew }
       }
-  }
-}
-
-// Each leg's crew is one that she asked for: some rule gives that number for a leg of its length.
-pub spec fn no_crew_is_guessed(delivery: Delivery, quote: Quote) -> Bool {
-  every leg in quote.legs {
-    any rule in delivery.practice.crew_rules {
-      leg.miles >= rule.from_miles
-        and leg.crew_aboard >= rule.crew
-        and leg.crew_required == rule.crew
-    }
   }
 }
 
@@ -92,86 +107,102 @@ pub spec fn nobody_is_spare(delivery: Delivery, quote: Quote) -> Bool {
   }
 }
 
+// Each person is shown joining where and when their first leg starts, and leaving as their last
+// ends.
+pub spec fn shows_where_people_join_and_leave(quote: Quote) -> Bool {
+  every member in quote.crew {
+    member.stint.last_leg < quote.legs.size
+      and member.joins_at == quote.legs[member.stint.first_leg].from
+      and member.leaves_at == quote.legs[member.stint.last_leg].to
+      and member.stint.first_day == day_of(quote.legs[member.stint.first_leg].timing.start)
+      and member.stint.last_day == last_day_by(quote.legs[member.stint.last_leg].timing.end)
+  }
+}
+
+// Pay, and the way home
+
 // The hour at which this person gets home, if they leave as this leg ends.
 pub spec fn home_at(person: Person, last_leg: LegPlan) -> Int {
   last_leg.timing.end + (ports.find(person.hours_home, last_leg.to) else 0)
 }
 
-// Nobody appears twice, and each gets one day's rate for each date from their first hour's to their
-// last hour's. That holds of their time aboard, and of that with their journey home.
+// Each day that's shown is paid at the person's rate. Travel days are those that their journey
+// reaches after their last day aboard.
+pub spec fn pay_follows_the_days(delivery: Delivery, quote: Quote) -> Bool {
+  lines_up(delivery, quote) and every place, member in quote.crew {
+    person = delivery.crew[place]
+    last_leg = quote.legs[member.stint.last_leg]
+    member.travel_days == last_day_by(home_at(person, last_leg)) - last_day_by(last_leg.timing.end)
+      and member.pay == person.day_rate * member.stint.days()
+      and member.travel_pay == person.day_rate * member.travel_days
+  }
+}
+
+// This harm is stated from the clock, and not from the days that are shown. Nobody appears twice,
+// and each gets one day's rate for each date from their first hour's to their last hour's. That
+// holds of their time aboard, and of that with their journey home.
 pub spec fn nobody_is_paid_twice(delivery: Delivery, quote: Quote) -> Bool {
   lines_up(delivery, quote)
     and crew.are_distinct(delivery.crew)
     and every place, member in quote.crew {
-      first_hour = quote.legs[member.stint.first_leg].timing.start
-      last_hour = quote.legs[member.stint.last_leg].timing.end - 1
       person = delivery.crew[place]
-      last_hour_away = home_at(person, quote.legs[member.stint.last_leg]) - 1
-      member.pay == person.day_rate * (last_hour / 24 - first_hour / 24 + 1)
+      first_day = day_of(quote.legs[member.stint.first_leg].timing.start)
+      last_leg = quote.legs[member.stint.last_leg]
+      member.pay == person.day_rate * (last_day_by(last_leg.timing.end) - first_day + 1)
         and member.pay + member.travel_pay
-          == person.day_rate * (last_hour_away / 24 - first_hour / 24 + 1)
+          == person.day_rate * (last_day_by(home_at(person, last_leg)) - first_day + 1)
     }
 }
 
-// Every hour of a leg that someone sails is within their paid days.
+// This is the opposite harm. Every hour of a leg that someone sails, and of their journey home, is
+// within the days that they're paid for.
 pub spec fn no_day_is_unpaid(delivery: Delivery, quote: Quote) -> Bool {
-  every place, member in quote.crew {
-    place < delivery.crew.size
-      and member.pay == delivery.crew[place].day_rate * member.stint.days()
-      and every i, leg in quote.legs {
-        if member.stint.sails(i) {
-          (member.stint.first_day - 1) * 24 <= leg.timing.start
-            and leg.timing.end <= member.stint.last_day * 24
-        }
+  lines_up(delivery, quote) and every place, member in quote.crew {
+    Stint { first_day, last_day, .. } = member.stint
+    last_leg = quote.legs[member.stint.last_leg]
+    every i, leg in quote.legs {
+      if member.stint.sails(i) {
+        first_day <= day_of(leg.timing.start) and last_day_by(leg.timing.end) <= last_day
       }
+    }
+      and first_day <= day_of(last_leg.timing.end)
+      and last_day_by(home_at(delivery.crew[place], last_leg)) <= last_day + member.travel_days
   }
 }
 
-// Travel days are the dates that a journey reaches after the last one aboard.
-pub spec fn travel_days_follow_the_journey(delivery: Delivery, quote: Quote) -> Bool {
-  lines_up(delivery, quote) and every place, member in quote.crew {
-    last_leg = quote.legs[member.stint.last_leg]
-    member.travel_days
-      == (home_at(delivery.crew[place], last_leg) - 1) / 24 - (last_leg.timing.end - 1) / 24
-  }
-}
-
-// Every hour of someone's journey home is within their paid days.
-pub spec fn no_travel_day_is_unpaid(delivery: Delivery, quote: Quote) -> Bool {
-  lines_up(delivery, quote) and every place, member in quote.crew {
-    person = delivery.crew[place]
-    last_leg = quote.legs[member.stint.last_leg]
-    member.travel_pay == person.day_rate * member.travel_days
-      and (member.stint.first_day - 1) * 24 <= last_leg.timing.end
-      and home_at(person, last_leg) <= (member.stint.last_day + member.travel_days) * 24
-  }
-}
-
-// Whoever sails and gave any hours home is quoted with those from the port where they leave.
-pub spec fn no_journey_is_guessed(delivery: Delivery, quote: Quote) -> Bool {
-  lines_up(delivery, quote) and every place, member in quote.crew {
-    hours_home = delivery.crew[place].hours_home
-    hours_home.is_empty()
-      or ports.find(hours_home, delivery.legs[member.stint.last_leg].to) is not none
-  }
-}
-
-// The clock runs from the start hour without a gap, and gives each leg just the hours that it
-// takes.
-pub spec fn hours_follow_the_legs(delivery: Delivery, quote: Quote) -> Bool {
+// Each person has one fare, from the port where they leave, and their hours from there aren't
+// guessed.
+pub spec fn everyone_gets_home(delivery: Delivery, quote: Quote) -> Bool {
   lines_up(delivery, quote)
-    and quote.legs[0].timing.start == delivery.practice.start_hour
-    and every i in 1..quote.legs.size { quote.legs[i].timing.start == quote.legs[i - 1].timing.end }
-    and every i, leg in delivery.legs {
-      schedule.is_time_for(quote.legs[i].timing, leg, delivery.practice)
+    and quote.expenses.travel_home == quote.crew.sum(member => member.fare_home)
+    and every place, member in quote.crew {
+      person = delivery.crew[place]
+      port = delivery.legs[member.stint.last_leg].to
+      ports.find(person.fares_home, port) == member.fare_home and reasons.has_hours(person, port)
     }
 }
+
+// Fuel
 
 pub spec fn litres_follow_the_legs(delivery: Delivery, quote: Quote) -> Bool {
   lines_up(delivery, quote) and every i, leg in delivery.legs {
     need = quote.legs[i].fuel.need
     need.burn == fuel.litres_burned(leg, delivery.yacht)
       and need.with_reserve == fuel.litres_needed(delivery, i)
+  }
+}
+
+pub spec fn fuel_is_bought_where_sold(delivery: Delivery, quote: Quote) -> Bool {
+  lines_up(delivery, quote)
+    and every i, leg in quote.legs { delivery.legs[i].fuel_on_sale or leg.fuel.bought == 0 }
+}
+
+pub spec fn fuel_fits_and_lasts(delivery: Delivery, quote: Quote) -> Bool {
+  every leg in quote.legs {
+    leg.fuel.need.with_reserve
+        <= leg.fuel.carried_over + leg.fuel.bought
+        <= passage.capacity(delivery.yacht)
+      and leg.fuel.cans <= quote.cans <= delivery.yacht.max_cans
   }
 }
 
@@ -198,15 +229,6 @@ pub spec fn reserve_covers_the_run(delivery: Delivery, quote: Quote) -> Bool {
   }
 }
 
-pub spec fn fuel_fits_and_lasts(delivery: Delivery, quote: Quote) -> Bool {
-  every leg in quote.legs {
-    leg.fuel.need.with_reserve
-        <= leg.fuel.carried_over + leg.fuel.bought
-        <= passage.capacity(delivery.yacht)
-      and leg.fuel.cans <= quote.cans <= delivery.yacht.max_cans
-  }
-}
-
 // Each leg's cans hold what the tanks can't, with none to spare, and some leg uses all that are
 // bought.
 pub spec fn cans_are_just_enough(delivery: Delivery, quote: Quote) -> Bool {
@@ -227,11 +249,6 @@ pub spec fn fuel_is_carried_over(delivery: Delivery, quote: Quote) -> Bool {
   }
 }
 
-pub spec fn fuel_is_bought_where_sold(delivery: Delivery, quote: Quote) -> Bool {
-  lines_up(delivery, quote)
-    and every i, leg in quote.legs { delivery.legs[i].fuel_on_sale or leg.fuel.bought == 0 }
-}
-
 pub spec fn fuel_plan(quote: Quote) -> Plan {
   fuel.plan_of(quote.legs.map(leg => leg.fuel), quote.cans)
 }
@@ -249,14 +266,7 @@ pub spec fn fuel_is_bought_as_she_chose(delivery: Delivery, quote: Quote) -> Boo
     }
 }
 
-pub spec fn everyone_gets_home(delivery: Delivery, quote: Quote) -> Bool {
-  lines_up(delivery, quote)
-    and quote.expenses.travel_home == quote.crew.sum(member => member.fare_home)
-    and every place, member in quote.crew {
-      ports.find(delivery.crew[place].fares_home, delivery.legs[member.stint.last_leg].to)
-        == member.fare_home
-    }
-}
+// Money
 
 pub spec fn expenses_are_at_cost(delivery: Delivery, quote: Quote) -> Bool {
   rates = delivery.rates
