@@ -22,6 +22,7 @@ pub fn plan(
     succeeds and result.sum(leg => leg.fuel_cost).units <= ordinary.subtotal_cents
   }
 
+  claim if succeeds { result.map(leg => leg.fuel) == stops }
   claim if succeeds {
     result.size == delivery.legs.size and every i, leg in result {
       leg.from == delivery.port_before(i)

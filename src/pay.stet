@@ -96,6 +96,8 @@ pub fn engage_crew(delivery: Delivery, timings: [Timing], stints: [Stint]) -> Li
       reasons.has_hours(delivery.crew[place], member.leaves_at)
         and member.travel_days == (end + hours - 1) / 24 - (end - 1) / 24
         and member.travel_pay == delivery.crew[place].day_rate * member.travel_days
+        and member.pay + member.travel_pay
+          == delivery.crew[place].day_rate * (member.stint.days() + member.travel_days)
     }
   }
 

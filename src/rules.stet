@@ -1,4 +1,5 @@
-// What's true of every quote that `pricing.price` returns.
+// What's true of every quote that `pricing.price` returns. It claims each subject's rules
+// together, so a new rule goes in that subject's `hold_for_` function.
 //
 // This is where each rule in NOTES.md that must always hold is kept. The other functions here pin
 // down the rest of a quote's figures.
@@ -72,6 +73,14 @@ spec fn last_day_by(end: Int) -> Int { day_of(end - 1) }
 
 // Crew
 
+pub spec fn hold_for_crew(delivery: Delivery, quote: Quote) -> Bool {
+  shows_the_crew_required(delivery, quote)
+    and every_leg_is_crewed(delivery, quote)
+    and nobody_is_alone_unasked(delivery, quote)
+    and nobody_is_spare(delivery, quote)
+    and shows_where_people_join_and_leave(quote)
+}
+
 // A leg's `crew_required` is the most that any rule asks of it.
 pub spec fn shows_the_crew_required(delivery: Delivery, quote: Quote) -> Bool {
   lines_up(delivery, quote) and every i, leg in delivery.legs {
@@ -121,8 +130,15 @@ pub spec fn shows_where_people_join_and_leave(quote: Quote) -> Bool {
 
 // Pay, and the way home
 
+pub spec fn hold_for_pay(delivery: Delivery, quote: Quote) -> Bool {
+  pay_follows_the_days(delivery, quote)
+    and nobody_is_paid_twice(delivery, quote)
+    and no_day_is_unpaid(delivery, quote)
+    and everyone_gets_home(delivery, quote)
+}
+
 // The hour at which this person gets home, if they leave as this leg ends.
-pub spec fn home_at(person: Person, last_leg: LegPlan) -> Int {
+spec fn home_at(person: Person, last_leg: LegPlan) -> Int {
   last_leg.timing.end + (ports.find(person.hours_home, last_leg.to) else 0)
 }
 
@@ -183,6 +199,18 @@ pub spec fn everyone_gets_home(delivery: Delivery, quote: Quote) -> Bool {
 }
 
 // Fuel
+
+pub spec fn hold_for_fuel(delivery: Delivery, quote: Quote) -> Bool {
+  litres_follow_the_legs(delivery, quote)
+    and fuel_is_bought_where_sold(delivery, quote)
+    and fuel_fits_and_lasts(delivery, quote)
+    and never_runs_dry(delivery, quote)
+    and reserve_covers_the_run(delivery, quote)
+    and cans_are_just_enough(delivery, quote)
+    and fuel_is_carried_over(delivery, quote)
+    and no_fuel_is_bought_again(delivery, quote)
+    and fuel_is_bought_as_she_chose(delivery, quote)
+}
 
 pub spec fn litres_follow_the_legs(delivery: Delivery, quote: Quote) -> Bool {
   lines_up(delivery, quote) and every i, leg in delivery.legs {
@@ -249,7 +277,7 @@ pub spec fn fuel_is_carried_over(delivery: Delivery, quote: Quote) -> Bool {
   }
 }
 
-pub spec fn fuel_plan(quote: Quote) -> Plan {
+spec fn fuel_plan(quote: Quote) -> Plan {
   fuel.plan_of(quote.legs.map(leg => leg.fuel), quote.cans)
 }
 
@@ -267,6 +295,10 @@ pub spec fn fuel_is_bought_as_she_chose(delivery: Delivery, quote: Quote) -> Boo
 }
 
 // Money
+
+pub spec fn hold_for_money(delivery: Delivery, quote: Quote) -> Bool {
+  expenses_are_at_cost(delivery, quote) and fee_is_apart_from_expenses(quote)
+}
 
 pub spec fn expenses_are_at_cost(delivery: Delivery, quote: Quote) -> Bool {
   rates = delivery.rates
