@@ -161,7 +161,7 @@ These hold of refusals ([src/reasons.stet](src/reasons.stet)):
 | Each price, rate, fee and fare | Up to 1,000,000 |
 
 These hold when a delivery is changed, and is priced both before and after
-([src/proved.stet](src/proved.stet)):
+([src/changes.stet](src/proved.stet)):
 
 - Changing a speed that isn't used never changes the quote. Within the sizes above, it can't get the
   delivery refused either.

@@ -37,7 +37,7 @@ pub fn price(delivery: Delivery) -> Quote fails Refusal {
 
   claim if succeeds { rules.hold_for_money(delivery, result) }
 
-  // The fuel depends on nothing else, which proved.stet relies on.
+  // The fuel depends on nothing else, which changes.stet relies on.
   claim if succeeds {
     result.legs.map(leg => leg.fuel)
       == refuelling.plan(fuel.passage_of(delivery), delivery.practice)

@@ -12,9 +12,9 @@
 //  5  No fuel bought again  fuel_is_carried_over, no_fuel_is_bought_again
 //  6  The cheapest plan     fuel_is_bought_as_she_chose
 //  7  Fee and expenses      expenses_are_at_cost, fee_is_apart_from_expenses
-//  8  Unused speeds         proved.unused_speeds_change_no_quote
-//  9  The fuel settings     proved.fuel_changes_no_fee
-// 10  Hours home            proved.hours_home_changes_no_expense
+//  8  Unused speeds         changes.unused_speeds_change_no_quote
+//  9  The fuel settings     changes.fuel_changes_no_fee
+// 10  Hours home            changes.hours_home_changes_no_expense
 // 11  Retyping a port       ports.find, by names.key, which is only tested (names.tests)
 
 part proofs/rules

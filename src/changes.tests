@@ -1,3 +1,4 @@
+// Tries two of the rules in changes.stet on generated deliveries. model.tests tries the third.
 import ./delivery { CrewRule, Practice }
 import ./samples { Sample, with_all_hours }
 
