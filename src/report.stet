@@ -4,7 +4,7 @@ import ./columns { label }
 import ./quote { Quote }
 
 pub fn text(quote: Quote) -> Text {
-  // Everything goes through `columns.format`, which disarms any control characters in a name.
+  // The title is a table of one cell, so that it gets direction marks as any other line does.
   title = columns.format([["Delivery of {label(quote.yacht)}"]], [])
   [title, passage_table(quote), fuel_table(quote), crew_table(quote), price_table(quote)].join("\n")
 }
