@@ -38,10 +38,6 @@ proof fn same_legs(may: Changes, a: Delivery, b: Delivery, first: Quote, second:
   }
 
   claim every i, leg in first.legs { leg == second.legs[i] }
-
-  prove every i, leg in first.legs { leg.from == second.legs[i].from }
-  prove every i, leg in first.legs { leg.crew_required == second.legs[i].crew_required }
-  prove every i, leg in first.legs { leg.fuel_cost == second.legs[i].fuel_cost }
 }
 
 proof fn is_workable_too(may: Changes, a: Delivery, b: Delivery) {

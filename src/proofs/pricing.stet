@@ -10,5 +10,6 @@ proof fn fuel_suits_the_legs(delivery: Delivery, route: Passage, stops: [Fuellin
       and stop.carried_over + stop.bought >= fuel.litres_burned(delivery.legs[i], delivery.yacht)
   }
 
+  // Each leg fits in the cans that she buys, and so in all that are permitted.
   fuel.more_cans_hold_more(delivery.yacht, cans, delivery.yacht.max_cans)
 }
