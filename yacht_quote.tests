@@ -1,5 +1,14 @@
+import ./src/examples { knysna, knysna_quote }
+
+const readme: Str = embed "README.md"
+
+// src/main.tests checks that the command prints that quote for that input.
+test "README.md shows the Knysna example and its quote as they are" {
+  expect readme.contains("```json\n{knysna}```") and readme.contains("```text\n{knysna_quote}```")
+}
+
 // It takes 11 + 3 hours on one day, and 11 + 3 litres.
-test "the example in README.md" {
+test "the library's example in README.md" {
   priced = price(Delivery {
     yacht: Yacht { name: "Petrel", tank_litres: 80, litres_per_hour: 2.5 },
     from: "Cape Town",
